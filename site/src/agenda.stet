@@ -1,0 +1,101 @@
+// The Chair's powers over the order paper.
+import ./measures { Measure, Proposal, bundle_of }
+
+// The proposals in `order` are voted on. Those in the `drawer` aren't, but the members know of
+// them.
+pub type Agenda { pub readonly order: List<Proposal>, pub readonly drawer: List<Proposal> }
+  // There's always something to vote on, and the council can always refuse it.
+  claim @order.size >= 2 and @order.has(:nothing)
+
+pub type Change =
+  | reorder(proposal: Proposal, position: Size)
+  | shelve(Proposal)
+  | restore(Proposal)
+  | bundle(Measure, Measure)
+  | split(Proposal)
+
+pub fn Agenda.new(docket: [Measure]) -> Agenda {
+  require not docket.is_empty()
+
+  var order = docket.map(measure => Proposal.single(measure))
+  order.insert(0, :nothing)
+  Agenda { order, drawer: [] }
+}
+
+// Everything that the council could have chosen. Hiding a proposal in the drawer doesn't remove it.
+pub fn Agenda.available(self) -> List<Proposal> { @order + @drawer }
+
+// How many times a measure appears, on the paper or in the drawer.
+pub spec fn Agenda.mentions(self, measure: Measure) -> Int {
+  @order.sum(proposal => times_in(proposal, measure))
+    + @drawer.sum(proposal => times_in(proposal, measure))
+}
+
+spec fn times_in(proposal: Proposal, measure: Measure) -> Int {
+  match proposal {
+    :bundle(a, b) if a == measure and b == measure => 2
+    else => if proposal.includes(measure) { 1 } else { 0 }
+  }
+}
+
+pub fn Agenda.allows(self, change: Change) -> Bool {
+  match change {
+    :reorder(proposal, position) => @order.has(proposal) and position < @order.size
+    :shelve(proposal) => @order.has(proposal) and proposal != :nothing and @order.size > 2
+    :restore(proposal) => @drawer.has(proposal)
+    :bundle(a, b) => a != b and @can_join(a) and @can_join(b)
+    :split(proposal) => @order.has(proposal) and proposal is :bundle(_, _)
+  }
+}
+
+// A final step stands alone, so that one vote can't both shut the roof and keep it open.
+fn Agenda.can_join(self, measure: Measure) -> Bool {
+  @order.has(:single(measure)) and not measure.is_final()
+}
+
+// The measures that this one could be bundled with.
+pub fn Agenda.partners(self, measure: Measure) -> List<Measure> {
+  Measure.all.filter(other => @allows(:bundle(measure, other)))
+}
+
+pub fn Agenda.apply(edit self, change: Change) {
+  // The Chair can't invent a measure, lose one or list one twice.
+  claim every measure: Measure { @mentions(measure) == old @mentions(measure) }
+  claim old @allows(change) or identical(self, old self)
+
+  if not @allows(change) { return }
+  match change {
+    :reorder(proposal, position) => {
+      _ = pull(edit @order, proposal)
+      @order.insert(position, proposal)
+    }
+    :shelve(proposal) => {
+      _ = pull(edit @order, proposal)
+      @drawer.push(proposal)
+    }
+    :restore(proposal) => {
+      _ = pull(edit @drawer, proposal)
+      @order.push(proposal)
+    }
+    :bundle(a, b) => {
+      _ = pull(edit @order, :single(b))
+      position = pull(edit @order, :single(a))
+      @order.insert(position, bundle_of(a, b))
+    }
+    :split(proposal) => if proposal is :bundle(a, b) {
+      position = pull(edit @order, proposal)
+      @order.insert(position, :single(b))
+      prove @order.has(:nothing)
+      @order.insert(position, :single(a))
+    }
+  }
+}
+
+// Takes a proposal out of a list, and returns where it was.
+fn pull(edit proposals: List<Proposal>, proposal: Proposal) -> Size {
+  claim every other in old proposals { other == proposal or proposals.has(other) }
+
+  position = proposals.find(proposal) else panic("the change was allowed, so it's in the list")
+  _ = proposals.remove(position)
+  position
+}
