@@ -1,0 +1,64 @@
+// The record of one session: what the members wanted, how they voted, and who cried foul.
+import ./agenda { Agenda }
+import ./measures { Proposal }
+import ./members { Member, majority }
+import ./voting { Division, Rankings, prefers, support, vote_in_order }
+
+// A member says that the council would rather have had `preferred`.
+pub data Accusation { key member: Member, preferred: Proposal }
+
+pub type Minutes {
+  pub readonly agenda: Agenda,
+  pub readonly rankings: Rankings,
+  pub readonly divisions: List<Division>,
+  pub readonly winner: Proposal,
+}
+  // There's a vote on each proposal in the Chair's order, cast from the members' rankings.
+  claim @divisions.size == @agenda.order.size - 1
+  claim every i, division in @divisions {
+    division.follows(@rankings) and division.challenger == @agenda.order[i + 1]
+  }
+  // Each vote's winner goes on to the next, and the last one's passes.
+  claim @divisions[0].holder == @agenda.order[0]
+  claim every i in 1..@divisions.size { @divisions[i].holder == @divisions[i - 1].winner() }
+  claim @winner == @divisions[@divisions.size - 1].winner()
+
+pub fn hold_session(agenda: Agenda, rankings: Rankings) -> Minutes {
+  claim result.agenda == agenda and result.rankings == rankings
+
+  divisions = vote_in_order(rankings, agenda.order)
+  Minutes { agenda, rankings, winner: divisions[divisions.size - 1].winner(), divisions }
+}
+
+pub fn Minutes.first_choice(self, member: Member) -> Proposal? { @rankings[Int(member)].first() }
+
+// How many members would rather have had this proposal than the winner.
+pub fn Minutes.backing(self, proposal: Proposal) -> Int { support(@rankings, proposal, @winner) }
+
+// A member accuses the Chair if their own first choice would have beaten the winner.
+pub fn Minutes.accusations(self) -> List<Accusation> {
+  claim every accusation in result {
+    (@agenda.order.has(accusation.preferred) or @agenda.drawer.has(accusation.preferred))
+      and @rankings.count(ranking => prefers(ranking, accusation.preferred, @winner)) >= 5
+  }
+
+  // Nobody complains of getting just what they wanted.
+  claim every accusation in result { @first_choice(accusation.member) != @winner }
+
+  // Nor does anybody with a case keep quiet.
+  claim every member: Member {
+    if @first_choice(member) is some(preferred)
+        and @agenda.available().has(preferred)
+        and @backing(preferred) >= 5 {
+      result.has(Accusation { member, preferred })
+    }
+  }
+
+  Member.all.filter_map(member => @accusation_by(member))
+}
+
+fn Minutes.accusation_by(self, member: Member) -> Accusation? {
+  preferred = try @first_choice(member)
+  if not @agenda.available().has(preferred) or @backing(preferred) < majority { return none }
+  Accusation { member, preferred }
+}
