@@ -1,0 +1,116 @@
+// What the members want in a given session, and how that becomes a ranking.
+import random { Rng }
+import ./agenda { Agenda }
+import ./measures { Cause, Measure, Proposal }
+import ./members { Member, majority, seats }
+import ./town { Season, Town }
+import ./troubles { Trouble, dreaded_by }
+import ./voting { Ranking, Rankings, support }
+
+const secret_weight = 4
+const dread_weight = 4
+const lesson_weight = 2
+const max_draws = 60
+
+// A feeling about one measure, which a member only admits to when sounded out.
+pub data Secret { measure: Measure, is_fond: Bool }
+
+// The appetites are what a member says in public. Doing nothing is worth 0 to everyone.
+pub data Mind { key member: Member, for_causes: [Int; 3], for_comfort: Int, secret: Secret? }
+
+pub type Council = List<Mind> where it.size == seats
+
+fn Mind.appetite(self, measure: Measure) -> Int {
+  declared = if measure.cause is some(cause) { @for_causes[Int(cause)] } else { @for_comfort }
+  match @secret {
+    some(secret) if secret.measure == measure =>
+      declared + (if secret.is_fond { secret_weight } else { -secret_weight })
+    else => declared
+  }
+}
+
+pub fn Mind.worth(self, proposal: Proposal) -> Int {
+  match proposal {
+    :nothing => 0
+    :single(measure) => @appetite(measure)
+    :bundle(a, b) => @appetite(a) + @appetite(b) - @member.thrift
+  }
+}
+
+// Ties go to the smaller proposal, so where the Chair lists something never changes a ranking.
+pub fn Mind.rank(self, proposals: [Proposal]) -> Ranking {
+  claim is_permutation(result, proposals)
+  claim every i in 1..result.size { @worth(result[i - 1]) >= @worth(result[i]) }
+
+  proposals.sorted_by(proposal => (-@worth(proposal), proposal.number()))
+}
+
+// The cause that a member speaks for in public.
+pub fn Mind.banner(self) -> Cause {
+  Cause.all.min_by(cause => -@for_causes[Int(cause)]) else panic("there are three causes")
+}
+
+pub fn rankings_of(council: Council, agenda: Agenda) -> Rankings {
+  available = agenda.available()
+  council.map(mind => mind.rank(available))
+}
+
+// The council as the Chair knows it, with no secrets but those of the members who were sounded out.
+pub fn as_known(council: Council, sounded: [Member]) -> Council {
+  claim every mind in result { mind.secret is none or sounded.has(mind.member) }
+
+  council.map(mind => Mind {
+    ..mind,
+    secret: if sounded.has(mind.member) { mind.secret } else { none },
+  })
+}
+
+// Moods are drawn again until no proposal beats all the others, since the order of business would
+// then make no difference. A council that has really made up its mind is left that way.
+pub fn council_for(seed: Int, town: Town, coming: Trouble) -> Council {
+  var rng = random.stream(seed, 1 + town.seasons.size)
+  agenda = Agenda(town.docket(coming))
+  var council = draw_council(edit rng, town, coming)
+  for _ in 0..max_draws {
+    if is_divided(council, agenda) and is_divided(as_known(council, []), agenda) { break }
+    council = draw_council(edit rng, town, coming)
+  }
+
+  council
+}
+
+fn is_divided(council: Council, agenda: Agenda) -> Bool {
+  rankings = rankings_of(council, agenda)
+  agenda.order.all(
+    proposal => agenda.order.any(rival => support(rankings, rival, proposal) >= majority)
+  )
+}
+
+fn draw_council(edit rng: Rng, town: Town, coming: Trouble) -> Council {
+  docket = town.docket(coming)
+  Member.all.map(member => {
+    var for_causes = [0; 3]
+    for cause in Cause.all {
+      for_causes[Int(cause)] = leaning(member, cause, town) + mood(edit rng)
+    }
+
+    dread = if dreaded_by(coming).has(member) { dread_weight } else { 0 }
+    secret = Secret { measure: docket[rng.below(docket.size)], is_fond: rng.chance(0.5) }
+    Mind { member, for_causes, for_comfort: 1 + dread + mood(edit rng), secret }
+  })
+}
+
+fn mood(edit rng: Rng) -> Int { rng.below(3) - 1 }
+
+// How a member feels about a cause, after all that has been built and suffered.
+fn leaning(member: Member, cause: Cause, town: Town) -> Int {
+  lessons = town.seasons.count(
+    season => dreaded_by(season.trouble).has(member) and lesson_of(season) == cause
+  )
+  member.conviction(cause) + member.temper.momentum * town.progress(cause) + lesson_weight * lessons
+}
+
+// The cause that those who dreaded a trouble think better of once it's over.
+pub fn lesson_of(season: Season) -> Cause {
+  if season.saved_by is none { season.trouble.if_struck } else { season.trouble.if_spared }
+}
