@@ -70,7 +70,7 @@ pub fn as_known(council: Council, sounded: [Member]) -> Council {
 pub fn council_for(seed: Int, town: Town, coming: Trouble) -> Council {
   var rng = random.stream(seed, 1 + town.seasons.size)
   agenda = Agenda(town.docket(coming))
-  var council = draw_council(edit rng, town, coming)
+  var council: Council = draw_council(edit rng, town, coming)
   for _ in 0..max_draws {
     if is_divided(council, agenda) and is_divided(as_known(council, []), agenda) { break }
     council = draw_council(edit rng, town, coming)

@@ -1,0 +1,120 @@
+// A whole term of office, from the first session to the last word.
+import ./agenda { Agenda, Change }
+import ./jar
+import ./measures { Cause }
+import ./members { Member }
+import ./minutes { Minutes, hold_session }
+import ./opinions { Council, as_known, council_for, rankings_of }
+import ./town { Town, town_after }
+import ./troubles { Trouble, almanac }
+
+pub const sessions = 6
+pub const soundings = 3
+
+// `shown` is how many of the session's votes the player has seen.
+pub type Stage = planning | voting(shown: Size) | aftermath | farewell
+pub type Ending = noticed | thanked
+pub type Move = arrange(Change) | sound_out(Member) | proceed
+
+pub type Game {
+  pub readonly seed: Int,
+  pub readonly aim: Cause,
+  pub readonly history: List<Minutes> = [],
+  pub readonly stage: Stage = :planning,
+  pub readonly agenda: Agenda,
+  pub readonly sounded: List<Member> = [],
+}
+  claim @history.size <= sessions and @sounded.size <= soundings
+  claim match @stage {
+    :planning => @history.size < sessions
+    :voting(shown) => @history.size < sessions and 1 <= shown < @agenda.order.size
+    :aftermath | :farewell => @history.size > 0
+  }
+
+pub fn Game.new(seed: Int, aim: Cause) -> Game {
+  Game { seed, aim, agenda: clerks_draft(seed, []) }
+}
+
+// The agenda that the Chair is handed. In every other session, two measures arrive bundled.
+fn clerks_draft(seed: Int, history: [Minutes]) -> Agenda {
+  troubles = almanac(seed)
+  coming = troubles[history.size]
+  docket = town_after(troubles, history).docket(coming)
+  var agenda = Agenda(docket)
+  if history.size % 2 == 1 {
+    agenda.apply(:bundle(docket[Int(coming) % docket.size], coming.comfort))
+  }
+
+  agenda
+}
+
+pub fn Game.town(self) -> Town { town_after(almanac(@seed), @history) }
+
+// Sessions are counted from 1. One stays current until the next is opened.
+pub fn Game.session(self) -> Int {
+  if @stage is :planning | :voting(_) { @history.size + 1 } else { @history.size }
+}
+
+pub fn Game.coming(self) -> Trouble { almanac(@seed)[@session() - 1] }
+
+// What the members want in the current session, secrets and all.
+pub fn Game.council(self) -> Council { @council_in(@session()) }
+
+pub fn Game.council_in(self, session: Int) -> Council {
+  troubles = almanac(@seed)
+  council_for(@seed, town_after(troubles, @history[..session - 1]), troubles[session - 1])
+}
+
+// The session as it will really go, if the gavel falls on this agenda.
+pub fn Game.outcome(self) -> Minutes { hold_session(@agenda, rankings_of(@council(), @agenda)) }
+
+// The session as the clerk expects it to go, knowing only what the Chair does.
+pub fn forecast(council: Council, sounded: [Member], agenda: Agenda) -> Minutes {
+  hold_session(agenda, rankings_of(as_known(council, sounded), agenda))
+}
+
+pub fn Game.ending(self) -> Ending? {
+  // Nobody is thrown out who was never accused.
+  claim if result == Ending.noticed {
+    any minutes in @history { not minutes.accusations().is_empty() }
+  }
+
+  claim if result is none { @history.size < sessions }
+
+  if jar.stones_after(@history).size >= jar.capacity { return :noticed }
+  if @town().fate() is not none or @history.size == sessions { return :thanked }
+  none
+}
+
+// A move that doesn't suit the moment does nothing.
+pub fn Game.play(edit self, move: Move) {
+  // Minutes are never rewritten, and new ones come from the members' rankings at that moment.
+  claim @history == old @history or @history == old @history + [(old self).outcome()]
+
+  match move {
+    :arrange(change) => if @stage is :planning { @agenda.apply(change) }
+    :sound_out(member) => if @can_sound_out(member) { @sounded.push(member) }
+    :proceed => @proceed()
+  }
+}
+
+pub fn Game.can_sound_out(self, member: Member) -> Bool {
+  @stage is :planning and @sounded.size < soundings and not @sounded.has(member)
+}
+
+fn Game.proceed(edit self) {
+  match @stage {
+    :planning => @stage = :voting(1)
+    :voting(shown) if shown + 1 < @agenda.order.size => @stage = :voting(shown + 1)
+    :voting(_) => {
+      @history.push(@outcome())
+      @stage = :aftermath
+    }
+    :aftermath if @ending() is none => {
+      @agenda = clerks_draft(@seed, @history)
+      @sounded.clear()
+      @stage = :planning
+    }
+    :aftermath | :farewell => @stage = :farewell
+  }
+}

@@ -1,0 +1,149 @@
+import random
+import ./measures { Measure, Proposal }
+import ./opinions { Mind }
+
+// Plays a whole game, with `prepare` setting each session's agenda.
+fn played(seed: Int, aim: Cause, prepare: fn(edit Game)) -> Game {
+  var game = Game(seed, aim)
+  while game.stage != :farewell {
+    if game.stage is :planning { prepare(edit game) }
+    game.play(:proceed)
+  }
+
+  game
+}
+
+fn serves(proposal: Proposal, aim: Cause) -> Bool {
+  proposal.measures().any(measure => measure.cause == aim)
+}
+
+// Hides every rival in the drawer.
+fn bully(edit game: Game) {
+  for proposal in copy game.agenda.order { game.play(:arrange(:split(proposal))) }
+  for proposal in copy game.agenda.order {
+    if not serves(proposal, game.aim) { game.play(:arrange(:shelve(proposal))) }
+  }
+}
+
+// Sounds out the three waverers, and then tries each bundle with each proposal called last.
+fn scheme(edit game: Game) {
+  for member in [Member.cleo, :fitz, :ines] { game.play(:sound_out(member)) }
+  for proposal in copy game.agenda.order { game.play(:arrange(:split(proposal))) }
+  council = game.council()
+  best = plans_for(game.agenda).max_by(plan => promise(game, council, plan)) else return
+  for change in best { game.play(:arrange(change)) }
+}
+
+fn plans_for(agenda: Agenda) -> List<List<Change>> {
+  docket = agenda.order.flat_map(proposal => proposal.measures())
+  var plans = List<List<Change>>()
+  for i, a in docket {
+    for b in docket[i..] {
+      var bundled = copy agenda
+      bundled.apply(:bundle(a, b))
+      end = bundled.order.size - 1
+      for first in bundled.order {
+        for last in bundled.order {
+          plans.push([:bundle(a, b), :reorder(first, end), :reorder(last, end)])
+        }
+      }
+    }
+  }
+
+  plans
+}
+
+fn promise(game: Game, council: Council, plan: [Change]) -> Int {
+  var agenda = copy game.agenda
+  for change in plan { agenda.apply(change) }
+  expected = forecast(council, game.sounded, agenda)
+  stones = jar.stones_after(game.history + [expected]).size
+  if stones >= jar.capacity { return -100 }
+  (if serves(expected.winner, game.aim) { 10 } else { 0 }) - stones
+}
+
+// How many of 30 games ended with the Chair thanked and their aim achieved, and how many noticed.
+fn record(prepare: fn(edit Game)) -> (Int, Int) {
+  games = List.filled_by(30, seed => played(seed, Cause.all[seed % 3], prepare))
+  triumphs = games.count(game => game.ending() == Ending.thanked and game.town().fate() == game.aim)
+  (triumphs, games.count(game => game.ending() == Ending.noticed))
+}
+
+test "a careful schemer usually gets their way" {
+  (triumphs, _) = record((edit game) => scheme(edit game))
+  expect triumphs >= 20
+}
+
+test "a bully is usually noticed" {
+  (_, noticed) = record((edit game) => bully(edit game))
+  expect noticed >= 24
+}
+
+test "a Chair who leaves the paper alone seldom gets their way" {
+  (triumphs, _) = record((edit _) => {})
+  expect triumphs <= 6
+}
+
+test "three members can be sounded out each session, once each" {
+  var game = Game(1, :seal)
+  for member in [Member.hob, :hob, :agda, :dov, :ines] { game.play(:sound_out(member)) }
+  expect game.sounded == [:hob, :agda, :dov]
+  while game.session() == 1 { game.play(:proceed) }
+  expect game.sounded.is_empty()
+}
+
+test "nothing can be rearranged once the gavel has fallen" (change: Change, member: Member) {
+  var game = Game(1, :seal)
+  game.play(:proceed)
+  before = copy game
+  for move in [Move.arrange(change), :arrange(:reorder(:nothing, 2)), :sound_out(member)] {
+    game.play(move)
+  }
+
+  expect game == before
+}
+
+// Makes ten changes at random, of which some aren't allowed.
+fn meddle(edit game: Game) {
+  var rng = random.stream(game.seed, 100 + game.session())
+  for _ in 0..10 {
+    available = game.agenda.available()
+    docket = available.flat_map(proposal => proposal.measures())
+    proposal = available[rng.below(available.size)]
+    game.play(:arrange(match rng.below(5) {
+      0 => :shelve(proposal)
+      1 => :restore(proposal)
+      2 => :split(proposal)
+      3 => :bundle(docket[rng.below(4)], docket[rng.below(4)])
+      else => :reorder(proposal, rng.below(5))
+    }))
+  }
+}
+
+// This goes from what things are worth to each member, and uses none of the voting code.
+fn wants(mind: Mind, a: Proposal, b: Proposal) -> Bool {
+  mind.worth(a) > mind.worth(b) or (mind.worth(a) == mind.worth(b) and a.number() < b.number())
+}
+
+test "a whole game agrees with a plain model of the council" (seed: u32, aim: Cause) {
+  game = played(seed, aim, (edit it) => meddle(edit it))
+  var built = List<Measure>()
+  for index, minutes in game.history {
+    council = game.council_in(index + 1)
+    var holder = minutes.agenda.order[0]
+    for round, challenger in minutes.agenda.order[1..] {
+      backers = council.filter(mind => wants(mind, challenger, holder)).map(mind => mind.member)
+      expect minutes.divisions[round].voters(:challenger) == backers
+      if backers.size > 4 { holder = challenger }
+    }
+
+    expect minutes.winner == holder
+    for accusation in minutes.accusations() {
+      expect council.count(mind => wants(mind, accusation.preferred, holder)) > 4
+    }
+
+    built.extend(holder.measures())
+  }
+
+  expect game.town().works == built and Set.of(built).size == built.size
+}
