@@ -1,4 +1,5 @@
 // The Chair's powers over the order paper.
+import json { Json }
 import ./measures { Measure, Proposal, bundle_of }
 
 // The proposals in `order` are voted on. Those in the `drawer` aren't, but the members know of
@@ -99,3 +100,5 @@ fn pull(edit proposals: List<Proposal>, proposal: Proposal) -> Size {
   _ = proposals.remove(position)
   position
 }
+
+pub Agenda is Json

@@ -1,6 +1,12 @@
+import ./office
 import ./panorama { Panorama }
-import ./town { Town }
+import ./welcome { Welcome }
 
 view Page() {
-  <main><Panorama town={Town {}}/></main>
+  <div class="dark">
+    match office.current {
+      none => <Welcome/>
+      some(game) => <main><Panorama town={game.town()}/><h1>{game.aim.aim}</h1></main>
+    }
+  </div>
 }

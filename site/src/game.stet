@@ -1,4 +1,5 @@
 // A whole term of office, from the first session to the last word.
+import json { Json }
 import ./agenda { Agenda, Change }
 import ./jar
 import ./measures { Cause }
@@ -118,3 +119,6 @@ fn Game.proceed(edit self) {
     :aftermath | :farewell => @stage = :farewell
   }
 }
+
+pub Stage is Json
+pub Game is Json

@@ -1,4 +1,5 @@
 // The things that the council can vote to build.
+import json { Json }
 
 // The three answers to the hole in the roof.
 pub table Cause | verb: Str | aim: Str {
@@ -77,3 +78,7 @@ pub fn Proposal.number(self) -> Int {
 pub proof fn numbers_are_unique(a: Proposal, b: Proposal) {
   claim (a.number() == b.number()) == (a == b)
 }
+
+pub Cause is Json
+pub Measure is Json
+pub Proposal is Json

@@ -1,4 +1,5 @@
 // The nine councilors, in the order that they sit.
+import json { Json }
 import ./measures { Cause }
 
 // `momentum` is how much warmer a member grows to a cause with each step of it that's built.
@@ -37,3 +38,5 @@ pub fn Member.conviction(self, cause: Cause) -> Int {
 }
 
 pub fn Member.dislikes_bundles(self) -> Bool { @thrift > 4 }
+
+pub Member is Json

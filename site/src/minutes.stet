@@ -1,4 +1,5 @@
 // The record of one session: what the members wanted, how they voted, and who cried foul.
+import json { Json }
 import ./agenda { Agenda }
 import ./measures { Proposal }
 import ./members { Member, majority }
@@ -62,3 +63,5 @@ fn Minutes.accusation_by(self, member: Member) -> Accusation? {
   if not @agenda.available().has(preferred) or @backing(preferred) < majority { return none }
   Accusation { member, preferred }
 }
+
+pub Minutes is Json

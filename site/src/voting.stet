@@ -1,4 +1,5 @@
 // How the council votes: two proposals at a time, with the winner staying on to meet the next.
+import json { Json }
 import ./measures { Proposal }
 import ./members { Member, majority, seats }
 
@@ -102,3 +103,6 @@ pub fn vote_in_order(rankings: Rankings, order: [Proposal]) -> List<Division> {
 
   divisions
 }
+
+pub Side is Json
+pub Division is Json
