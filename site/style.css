@@ -11,8 +11,9 @@
   --font-sans: "Avenir Next", "Segoe UI", Roboto, "Liberation Sans", sans-serif;
 }
 
-html, body { background: var(--rock); }
+html, body, .dark { background: var(--rock); }
 h1, h2, h3, p, blockquote, dl, dd { margin: 0; }
+h2 { font-family: var(--font-heading); }
 dialog { background: var(--panel); }
 
 [data-cause="seal"] { --cause: light-dark(#2f528f, #a9c3f5); }
@@ -39,4 +40,4 @@ dialog { background: var(--panel); }
 }
 
 .tag[data-cause] { color: var(--cause); }
-.tag svg { display: inline; margin-inline-end: 0.25em; vertical-align: -0.14em; }
+.tag svg { display: inline; width: 1em; height: 1em; margin-inline-end: 0.25em; vertical-align: -0.14em; }

@@ -1,12 +1,12 @@
 import ./office
-import ./panorama { Panorama }
+import ./chamber { Chamber }
 import ./welcome { Welcome }
 
 view Page() {
   <div class="dark">
     match office.current {
       none => <Welcome/>
-      some(game) => <main><Panorama town={game.town()}/><h1>{game.aim.aim}</h1></main>
+      some(game) => <Chamber game={game}/>
     }
   </div>
 }

@@ -83,7 +83,7 @@ view Ladder(x: Int) {
 pub view Daylight() {
   <g class="daylight">
     <path
-      d="M500 78 H700 L690 104 L708 122 L698 142 L790 410 H450 L505 140 L494 118 L512 100Z"
+      d="M500 77 H700 L690 104 L708 122 L698 142 L790 410 H450 L505 140 L494 118 L512 100Z"
       fill="url(#beam)"
     />
     for i in 0..12 {

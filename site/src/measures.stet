@@ -61,6 +61,11 @@ pub fn Proposal.title(self) -> Text {
   @measures().map(measure => measure.title).join(" + ")
 }
 
+pub fn Proposal.pitch(self) -> Text {
+  if self is :nothing { return "Note the hole, and adjourn." }
+  @measures().map(measure => measure.pitch).join(" ")
+}
+
 // A bundle is the same proposal whichever half the Chair picked up first.
 pub fn bundle_of(a: Measure, b: Measure) -> Proposal {
   if Int(a) < Int(b) { :bundle(a, b) } else { :bundle(b, a) }

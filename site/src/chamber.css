@@ -1,0 +1,32 @@
+.chamber {
+  display: grid;
+  grid-template-columns: minmax(0, 1fr) 29rem;
+  gap: 1.1rem;
+  max-width: 1500px;
+  margin: 0 auto;
+  padding: 0 1.1rem 1rem;
+}
+
+.scene { display: flex; flex-direction: column; gap: 0.6rem; }
+.scene > :global(.panorama) { border-radius: 10px 10px 0 0; }
+
+.paper {
+  display: flex;
+  flex-direction: column;
+  gap: 0.6rem;
+  padding: 1rem 1.1rem;
+  border-radius: 4px;
+  outline: none;
+  background: var(--parchment);
+  box-shadow: inset 0 0 50px #c9a96944;
+  color: #2e2318;
+}
+
+.paper :global(h2) { font-size: 1.5rem; line-height: 1.1; }
+.paper :global(.hint) { color: #6a563d; font-size: 0.84rem; line-height: 1.35; }
+.paper :global(.alarm) { color: #a52a1d; font-weight: bold; }
+
+@media (max-width: 980px) {
+  .chamber { grid-template-columns: minmax(0, 1fr); gap: 0.6rem; padding-inline: 0.5rem; }
+  .paper { padding-inline: 0.6rem; }
+}

@@ -1,0 +1,132 @@
+// Where the Chair arranges the session's business, with the clerk's forecast pencilled in.
+import icons { Icon }
+import extra/sortable { Sortable }
+import widgets/menus { Menu, MenuItem }
+import ./agenda { Agenda, Change }
+import ./labels { Label }
+import ./measures { Proposal }
+import ./members { Member }
+import ./minutes { Minutes }
+import ./office
+import ./prose { listed }
+import ./voting { Division, Side }
+
+pub view OrderPaper(expected: Minutes, sounded: [Member]) {
+  live agenda = expected.agenda
+
+  <h2>"Order Paper"</h2>
+  <p class="hint">
+    "The top two meet first, the winner meets the next, and the last one standing passes. Drag to reorder."
+  </p>
+  <Sortable
+    class="order"
+    items={@agenda.order}
+    id={proposal => proposal.number()}
+    name={proposal => proposal.title()}
+    label="Order of voting"
+    on.move={office.play(:arrange(:reorder(@agenda.order[value.from.index], value.to.index)))}
+  >
+    view row(proposal) {
+      <div class="motion">
+        <Label proposal={proposal}/>
+        <Tools agenda={@agenda} proposal={proposal}/>
+        <p class="hint pitch">{proposal.pitch()}</p>
+        if expected.divisions.first_where(it => it.challenger == proposal) is some(division) {
+          <Guess division={division} sounded={sounded}/>
+        } else {
+          <p class="opener">"Takes the floor first."</p>
+        }
+      </div>
+    }
+  </Sortable>
+  if not @agenda.drawer.is_empty() { <Drawer agenda={@agenda}/> }
+  <Forecast expected={expected}/>
+}
+
+view Tools(agenda: Agenda, proposal: Proposal) {
+  <div class="tools">
+    if proposal is :single(measure) and not agenda.partners(measure).is_empty() {
+      <Menu class="tool" aria-label="Bundle {measure.title}">
+        view label() { "Bundle" }
+        for partner in agenda.partners(measure) {
+          <MenuItem on.click={office.play(:arrange(:bundle(measure, partner)))}>
+            "with {partner.title}"
+          </MenuItem>
+        }
+      </Menu>
+    }
+    if proposal is :single(measure) and measure.is_final() {
+      <small data-tip="A final step can’t be bundled, and ends your term if it passes.">
+        <Icon name={icons.flag}/>" Final"
+      </small>
+    }
+    <Tool agenda={agenda} change={:split(proposal)} verb="Split" proposal={proposal}/>
+    <Tool agenda={agenda} change={:shelve(proposal)} verb="Shelve" proposal={proposal}/>
+    <Tool agenda={agenda} change={:restore(proposal)} verb="Restore" proposal={proposal}/>
+  </div>
+}
+
+view Tool(agenda: Agenda, change: Change, verb: Str, proposal: Proposal) {
+  if agenda.allows(change) {
+    <button
+      class="tool"
+      aria-label="{verb} {proposal.title()}"
+      on.click={office.play(:arrange(change))}
+    >
+      {verb}
+    </button>
+  }
+}
+
+// Each member's initial stands on the side that the clerk expects them to take.
+view Guess(division: Division, sounded: [Member]) {
+  live verb = if division.winning_side() is :challenger { "beat" } else { "lose to" }
+
+  <div class="guess">
+    <p>
+      "Should {@verb} {division.holder.title()}, "
+      <b>"{division.tally(:challenger)}–{division.tally(:holder)}"</b>
+    </p>
+    for side in [Side.challenger, Side.holder] {
+      <span class="initials {side.name}">
+        for member in division.voters(side) {
+          remark = "{member.title} {if sounded.has(member) { "will" } else { "will probably" }} back {division.proposal(side).title()}"
+          <span
+            class="initial"
+            class.certain={sounded.has(member)}
+            role="img"
+            aria-label={remark}
+            data-tip={remark}
+          >
+            {member.title.first_bytes(1)}
+          </span>
+        }
+      </span>
+    }
+  </div>
+}
+
+view Drawer(agenda: Agenda) {
+  <div class="drawer">
+    <h3 class="eyebrow">"In your drawer, but not forgotten"</h3>
+    for proposal in agenda.drawer key proposal.number() {
+      <div class="motion">
+        <Label proposal={proposal}/><Tools agenda={agenda} proposal={proposal}/>
+      </div>
+    }
+  </div>
+}
+
+view Forecast(expected: Minutes) {
+  live accusers = expected.accusations().map(accusation => Text(accusation.member.title))
+
+  <div class="forecast" role="status">
+    <h3 class="eyebrow">"The clerk’s best guess"</h3>
+    <p><Label proposal={expected.winner}/> " passes."</p>
+    if @accusers.is_empty() {
+      <p>"Nobody accuses you."</p>
+    } else {
+      <p class="alarm">"You’re accused by {listed(@accusers)}."</p>
+    }
+  </div>
+}

@@ -1,0 +1,57 @@
+// The figures here are worked out by hand from the rankings in visits.tests.
+import test_tabs { css }
+import ./visits { first_session, order_in }
+
+with test_tabs
+
+test "the clerk forecasts each pairing from what the members say in public" {
+  tab = first_session()
+  expect order_in(tab) == ["Do Nothing", "Rock Nets", "Soil Beds", "Survey", "Cistern"]
+  expect tab.texts(css(".guess p")) == [
+    "Should beat Do Nothing, 6–3",
+    "Should lose to Rock Nets, 3–6",
+    "Should beat Rock Nets, 6–3",
+    "Should lose to Survey, 4–5",
+  ]
+  expect tab.texts(css(".order li:last-child .challenger .initial")) == ["A", "B", "C", "E"]
+  expect tab.texts(css(".forecast p"))
+    == ["Survey passes.", "You’re accused by Dov, Esme and Fitz."]
+  expect tab.attribute(css(".chalk"), "data-planned") == "survey"
+}
+
+test "dragging a proposal to the end changes the expected winner" {
+  tab = first_session()
+  tab.drag("Move Rock Nets", css(".forecast"))
+  expect order_in(tab) == ["Do Nothing", "Soil Beds", "Survey", "Cistern", "Rock Nets"]
+  expect tab.texts(css(".forecast p"))
+    == ["Rock Nets passes.", "You’re accused by Gwen, Hob and Ines."]
+  expect tab.attribute(css(".chalk"), "data-planned") == "nets"
+}
+
+test "a proposal can be moved with the keys, or put back with Escape" {
+  tab = first_session()
+  tab.focus("Move Survey")
+  for key in ["space", "up", "escape"] { tab.press(key) }
+  expect order_in(tab) == ["Do Nothing", "Rock Nets", "Soil Beds", "Survey", "Cistern"]
+  for key in ["space", "up", "up", "space"] { tab.press(key) }
+  expect order_in(tab) == ["Do Nothing", "Survey", "Rock Nets", "Soil Beds", "Cistern"]
+}
+
+test "two measures can be bundled and split again" {
+  tab = first_session()
+  tab.click("Bundle Cistern")
+  tab.click("with Rock Nets")
+  expect order_in(tab) == ["Do Nothing", "Soil Beds", "Survey", "Rock Nets + Cistern"]
+  tab.click("Split Rock Nets + Cistern")
+  expect order_in(tab) == ["Do Nothing", "Soil Beds", "Survey", "Rock Nets", "Cistern"]
+}
+
+test "all but one measure can be shelved, and each can be restored" {
+  tab = first_session()
+  for title in ["Rock Nets", "Soil Beds", "Survey"] { tab.click("Shelve {title}") }
+  expect order_in(tab) == ["Do Nothing", "Cistern"] and not tab.is_visible("Shelve Cistern")
+  tab.click("Restore Soil Beds")
+  expect order_in(tab) == ["Do Nothing", "Cistern", "Soil Beds"]
+    and tab.is_visible("Shelve Cistern")
+  expect tab.texts(css(".drawer .label")) == ["Rock Nets", "Survey"]
+}
