@@ -41,3 +41,6 @@ dialog { background: var(--panel); }
 
 .tag[data-cause] { color: var(--cause); }
 .tag svg { display: inline; width: 1em; height: 1em; margin-inline-end: 0.25em; vertical-align: -0.14em; }
+
+.panel { flex: 1; padding: 0.8rem 1rem; border-radius: 10px; background: var(--panel); }
+.portrait { display: block; width: 100%; max-width: 4.6rem; height: auto; }
