@@ -3,6 +3,7 @@
   grid-template-columns: minmax(0, 1fr) 29rem;
   gap: 1.1rem;
   max-width: 1500px;
+  min-height: min(100dvh - 3.3rem, 54rem);
   margin: 0 auto;
   padding: 0 1.1rem 1rem;
 }
@@ -25,6 +26,17 @@
 .paper :global(h2) { font-size: 1.5rem; line-height: 1.1; }
 .paper :global(.hint) { color: #6a563d; font-size: 0.84rem; line-height: 1.35; }
 .paper :global(.alarm) { color: #a52a1d; font-weight: bold; }
+
+.gavel {
+  min-height: 2.8rem;
+  margin-top: auto;
+  background: #6e2a1c;
+  color: #fff3dc;
+  font: bold 1.15rem var(--font-heading);
+}
+
+.gavel:hover { background: #8a3624; }
+.gavel.pinned { position: sticky; bottom: 0.5rem; }
 
 @media (max-width: 980px) {
   .chamber { grid-template-columns: minmax(0, 1fr); gap: 0.6rem; padding-inline: 0.5rem; }

@@ -1,23 +1,70 @@
 // The screen on which a session is planned, voted and lived with.
+import icons { Icon }
 import ./bench { Bench }
-import ./opinions { as_known }
+import ./floor { Floor, Proceedings }
 import ./game { Game, forecast }
 import ./office
+import ./opinions { as_known }
 import ./order_paper { OrderPaper }
 import ./panorama { Panorama }
 
 pub view Chamber(game: Game) {
   live town = game.town()
-  live council = game.council()
-  live expected = forecast(@council, game.sounded, game.agenda)
+  live known = as_known(game.council(), game.sounded)
+  live expected = forecast(@known, game.sounded, game.agenda)
+  live outcome = game.outcome()
 
   <main class="chamber">
-    <div class="scene">
-      <Panorama town={@town} planned={@expected.winner.measures()}/>
-      <Bench game={game} known={as_known(@council, game.sounded)} expected={@expected}/>
+    <div class="scene" id="scene">
+      <Panorama
+        town={@town}
+        planned={if game.stage is :planning { @expected.winner.measures() } else { [] }}
+        fresh={if game.stage is :aftermath { @outcome.winner.measures() } else { [] }}
+      />
+      match game.stage {
+        :planning => <Bench game={game} known={@known} expected={@expected}/>
+        :voting(shown) => <Floor division={@outcome.divisions[shown - 1]}/>
+        :aftermath | :farewell => {}
+      }
     </div>
     <section class="paper light" aria-label="The Chair’s papers" tabindex="-1">
-      <OrderPaper expected={@expected} sounded={game.sounded}/>
+      match game.stage {
+        :planning => <OrderPaper expected={@expected} sounded={game.sounded}/>
+        :voting(shown) => <Proceedings
+          taken={@outcome.divisions[..shown]}
+          expected={@expected.divisions}
+          waiting={game.agenda.order[shown + 1..]}
+        />
+        :aftermath | :farewell => <h2>"Carried: {@outcome.winner.title()}"</h2>
+      }
+      <Gavel game={game}/>
     </section>
   </main>
+}
+
+// One button moves every stage along, so it keeps the keyboard's focus.
+view Gavel(game: Game) {
+  action proceed() {
+    skip if running
+
+    office.play(:proceed)
+    Window.scroll_to("top")
+
+    // The pause keeps a double click from skipping a vote, or from starting the next session's.
+    await sleep(400ms)
+  }
+
+  <button class="gavel" class.pinned={game.stage is not :planning} on.click={proceed()}>
+    <Icon name={icons.gavel}/>{next_step(game)}
+  </button>
+}
+
+fn next_step(game: Game) -> Text {
+  match game.stage {
+    :planning => "Call the vote"
+    :voting(shown) if shown + 1 < game.agenda.order.size => "Next vote"
+    :voting(_) => "Declare the result"
+    :aftermath if game.ending() is none => "Open session {game.session() + 1}"
+    :aftermath | :farewell => "Face the council"
+  }
 }

@@ -43,7 +43,7 @@
 .initial.certain { border-style: solid; background: var(--side); color: #fff; }
 
 .drawer { display: grid; gap: 0.25rem; padding: 0.5rem 0.6rem; border-radius: 7px; background: #e9dab8; box-shadow: inset 0 2px 5px #0003; }
-.forecast { display: grid; gap: 0.25rem; margin-top: auto; padding-top: 0.6rem; border-top: 3px double #cdb88e; }
+.forecast { display: grid; gap: 0.25rem; padding-top: 0.6rem; border-top: 3px double #cdb88e; }
 
 @media (pointer: coarse) {
   .tool { min-height: 2.2rem; }

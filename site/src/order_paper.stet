@@ -8,7 +8,7 @@ import ./measures { Proposal }
 import ./members { Member }
 import ./minutes { Minutes }
 import ./office
-import ./prose { listed }
+import ./prose { names_of }
 import ./voting { Division, Side }
 
 pub view OrderPaper(expected: Minutes, sounded: [Member]) {
@@ -118,7 +118,7 @@ view Drawer(agenda: Agenda) {
 }
 
 view Forecast(expected: Minutes) {
-  live accusers = expected.accusations().map(accusation => Text(accusation.member.title))
+  live accusers = expected.accusations().map(accusation => accusation.member)
 
   <div class="forecast" role="status">
     <h3 class="eyebrow">"The clerk’s best guess"</h3>
@@ -126,7 +126,7 @@ view Forecast(expected: Minutes) {
     if @accusers.is_empty() {
       <p>"Nobody accuses you."</p>
     } else {
-      <p class="alarm">"You’re accused by {listed(@accusers)}."</p>
+      <p class="alarm">"You’re accused by {names_of(@accusers)}."</p>
     }
   </div>
 }

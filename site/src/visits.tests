@@ -1,7 +1,8 @@
 // Steps that the page tests share.
 import json
-import test_tabs { BrowserTab, css, open_tab }
+import test_tabs { BrowserTab, css, open_tab, wait }
 import ./game { Game }
+import ./measures { Measure }
 import ./office { Saved }
 
 // Opens the page on a saved game.
@@ -22,3 +23,18 @@ pub fn resume(game: Game) -> BrowserTab {
 pub fn first_session() -> BrowserTab { resume(Game(1, :seal)) }
 
 pub fn order_in(tab: BrowserTab) -> List<Text> { tab.texts(css(".order .label")) }
+
+pub fn proceed(tab: BrowserTab, label: Str) {
+  tab.click(label)
+  wait(500ms)
+}
+
+pub fn vote_through(tab: BrowserTab) {
+  proceed(tab, "Call the vote")
+  while tab.is_visible("Next vote") { proceed(tab, "Next vote") }
+  proceed(tab, "Declare the result")
+}
+
+pub fn works_in(tab: BrowserTab) -> List<Measure> {
+  Measure.all.filter(measure => tab.count(css(".work[data-work={measure.name}]")) == 1)
+}

@@ -1,0 +1,41 @@
+import test_tabs { css }
+import ./visits { first_session, proceed, works_in }
+
+with test_tabs
+
+test "each tally is the nine votes, cast from the true rankings and not the clerk's" {
+  tab = first_session()
+  proceed(tab, "Call the vote")
+  expect tab.texts(css(".lobby strong")) == ["4", "5"]
+  expect tab.texts(css(".lobby .label")) == ["Do Nothing", "Rock Nets"]
+  expect tab.texts(css(".voter.won")) == ["Agda", "Bram", "Gwen", "Hob", "Ines"]
+  expect tab.texts(css(".waiting")) == ["Soil Beds", "Survey", "Cistern"]
+  for _ in 0..3 { proceed(tab, "Next vote") }
+  expect tab.texts(css(".count")) == [
+    "4 Do Nothing Cleo, Dov, Esme and Fitz",
+    "5 Rock Nets Agda, Bram, Gwen, Hob and Ines",
+    "5 Rock Nets Agda, Bram, Gwen, Hob and Ines",
+    "4 Soil Beds Cleo, Dov, Esme and Fitz",
+    "3 Rock Nets Agda, Bram and Ines",
+    "6 Survey Cleo, Dov, Esme, Fitz, Gwen and Hob",
+    "5 Survey Dov, Fitz, Gwen, Hob and Ines",
+    "4 Cistern Agda, Bram, Cleo and Esme",
+  ]
+  expect works_in(tab).is_empty() and tab.count(css(".upset")) == 0
+  proceed(tab, "Declare the result")
+  expect works_in(tab) == [:survey]
+}
+
+test "a double click takes one vote, and a reload goes on from the same one" {
+  tab = first_session()
+  tab.double_click("Call the vote")
+  expect tab.count(css(".proceedings li")) == 1
+  tab.reload()
+  expect tab.count(css(".proceedings li")) == 1 and tab.count(css(".order")) == 0
+}
+
+test "the two sides stand apart, in their seating order" {
+  votes = List.filled_by(9, seat => if seat % 3 == 0 { Side.challenger } else { Side.holder })
+  division = Division { holder: :nothing, challenger: :single(:nets), votes }
+  expect Member.all.map(member => standing_place(division, member)) == [7, 0, 1, 8, 2, 3, 9, 4, 5]
+}
