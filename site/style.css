@@ -6,6 +6,7 @@
   --rock: #17121d;
   --panel: #241c2d;
   --lamp: #ffd98a;
+  --ember: #ff9283;
   --parchment: #f5ead2;
   --font-heading: "Iowan Old Style", "Palatino Linotype", Palatino, Georgia, "Liberation Serif", serif;
   --font-sans: "Avenir Next", "Segoe UI", Roboto, "Liberation Sans", sans-serif;
@@ -44,3 +45,7 @@ dialog { background: var(--panel); }
 
 .panel { flex: 1; padding: 0.8rem 1rem; border-radius: 10px; background: var(--panel); }
 .portrait { display: block; width: 100%; max-width: 4.6rem; height: auto; }
+
+/* All nine members in a row, each above their name. */
+.faces { display: grid; grid-template-columns: repeat(9, minmax(0, 1fr)); }
+.faces > div { display: grid; justify-items: center; font: bold clamp(0.7rem, 2.4vw, 1rem) / 1.5 var(--font-heading); }

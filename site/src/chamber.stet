@@ -1,5 +1,6 @@
 // The screen on which a session is planned, voted and lived with.
 import icons { Icon }
+import ./aftermath { Gazette, Reactions }
 import ./bench { Bench }
 import ./floor { Floor, Proceedings }
 import ./game { Game, forecast }
@@ -12,7 +13,7 @@ pub view Chamber(game: Game) {
   live town = game.town()
   live known = as_known(game.council(), game.sounded)
   live expected = forecast(@known, game.sounded, game.agenda)
-  live outcome = game.outcome()
+  live outcome = game.history.get(game.session() - 1) else game.outcome()
 
   <main class="chamber">
     <div class="scene" id="scene">
@@ -24,7 +25,7 @@ pub view Chamber(game: Game) {
       match game.stage {
         :planning => <Bench game={game} known={@known} expected={@expected}/>
         :voting(shown) => <Floor division={@outcome.divisions[shown - 1]}/>
-        :aftermath | :farewell => {}
+        :aftermath | :farewell => <Reactions minutes={@outcome}/>
       }
     </div>
     <section class="paper light" aria-label="The Chair’s papers" tabindex="-1">
@@ -35,7 +36,7 @@ pub view Chamber(game: Game) {
           expected={@expected.divisions}
           waiting={game.agenda.order[shown + 1..]}
         />
-        :aftermath | :farewell => <h2>"Carried: {@outcome.winner.title()}"</h2>
+        :aftermath | :farewell => <Gazette game={game} minutes={@outcome}/>
       }
       <Gavel game={game}/>
     </section>

@@ -43,7 +43,7 @@ fn clerks_draft(seed: Int, history: [Minutes]) -> Agenda {
   docket = town_after(troubles, history).docket(coming)
   var agenda = Agenda(docket)
   if history.size % 2 == 1 {
-    agenda.apply(:bundle(docket[Int(coming) % docket.size], coming.comfort))
+    agenda.apply(:bundle(docket[Int(coming) % Cause.all.size], coming.comfort))
   }
 
   agenda

@@ -21,7 +21,7 @@ pub table Measure | title: Str    | cause: Cause? | pitch: Str {
   survey          | "Survey"      | :move         | "Send lamps down the far tunnel."
   bridge          | "Bridge"      | :move         | "Span the chasm at the town's end."
   tramway         | "Tramway"     | :move         | "Lay rails for the furniture."
-  exodus          | "Moving Day"  | :move         | "Leave the old street for good."
+  exodus          | "New Town"    | :move         | "Leave the old street for good."
   cistern         | "Cistern"     | none          | "Give the rain somewhere to go."
   baths           | "Bathhouse"   | none          | "Tap the hot spring."
   bell            | "Alarm Bell"  | none          | "Ring it when the roof creaks."

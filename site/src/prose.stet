@@ -1,3 +1,4 @@
+import ./measures { Measure }
 import ./members { Member }
 
 // Joins names as a sentence would, as in "Agda, Bram and Cleo".
@@ -7,6 +8,8 @@ pub fn listed(names: [Text]) -> Text {
 }
 
 pub fn names_of(members: [Member]) -> Text { listed(members.map(member => Text(member.title))) }
+
+pub fn works_named(works: [Measure]) -> Text { listed(works.map(work => "the {work.title}")) }
 
 expect listed(["Agda"]) == "Agda"
 expect listed(["Agda", "Bram", "Cleo"]) == "Agda, Bram and Cleo"
