@@ -19,7 +19,7 @@ pub view Reactions(minutes: Minutes) {
   </div>
   <div class="panel reactions" role="status">
     if minutes.accusations().is_empty() {
-      <h2>"Nobody suspects a thing."</h2>
+      <h2>"Nobody cries foul."</h2>
       <p>
         "No member’s first choice would have beaten the winner, so the losers blame one another."
       </p>

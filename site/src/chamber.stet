@@ -4,6 +4,7 @@ import ./aftermath { Gazette, Reactions }
 import ./bench { Bench }
 import ./floor { Floor, Proceedings }
 import ./game { Game, forecast }
+import ./gauges { Briefing, Gauges }
 import ./office
 import ./opinions { as_known }
 import ./order_paper { OrderPaper }
@@ -22,8 +23,12 @@ pub view Chamber(game: Game) {
         planned={if game.stage is :planning { @expected.winner.measures() } else { [] }}
         fresh={if game.stage is :aftermath { @outcome.winner.measures() } else { [] }}
       />
+      <Gauges game={game} town={@town}/>
       match game.stage {
-        :planning => <Bench game={game} known={@known} expected={@expected}/>
+        :planning => {
+          <Briefing game={game} town={@town}/>
+          <Bench game={game} known={@known} expected={@expected}/>
+        }
         :voting(shown) => <Floor division={@outcome.divisions[shown - 1]}/>
         :aftermath | :farewell => <Reactions minutes={@outcome}/>
       }

@@ -5,7 +5,7 @@ import ./jar
 import ./measures { Cause }
 import ./members { Member }
 import ./minutes { Minutes, hold_session }
-import ./opinions { Council, as_known, council_for, rankings_of }
+import ./opinions { Council, Mind, as_known, council_for, rankings_of }
 import ./town { Town, town_after }
 import ./troubles { Trouble, almanac }
 
@@ -64,6 +64,13 @@ pub fn Game.council(self) -> Council { @council_in(@session()) }
 pub fn Game.council_in(self, session: Int) -> Council {
   troubles = almanac(@seed)
   council_for(@seed, town_after(troubles, @history[..session - 1]), troubles[session - 1])
+}
+
+// The members who speak for a different cause than they did in the last session.
+pub fn Game.converts(self) -> List<Mind> {
+  if @session() == 1 { return [] }
+  before = @council_in(@session() - 1)
+  @council().filter(mind => mind.banner() != before[Int(mind.member)].banner())
 }
 
 // The session as it will really go, if the gavel falls on this agenda.

@@ -9,7 +9,7 @@ import ./voting { Ranking, Rankings, support }
 
 const secret_weight = 4
 const dread_weight = 4
-const lesson_weight = 2
+const lesson_weight = 3
 const max_draws = 60
 
 // A feeling about one measure, which a member only admits to when sounded out.

@@ -27,7 +27,7 @@ test "works and troubles change what members want" {
   town = Town { works: [:nets, :scaffold], seasons: [Season { trouble: :rains, saved_by: none }] }
   expect leaning(:agda, :seal, town) == 8
   expect leaning(:cleo, :seal, town) == 5 - 2
-  expect leaning(:hob, :seal, town) == 3 + 2 + 2
+  expect leaning(:hob, :seal, town) == 3 + 2 + 3
   expect leaning(:hob, :farm, town) == -2
 }
 

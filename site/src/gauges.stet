@@ -1,0 +1,77 @@
+// How things stand: each cause's progress, the town's size and the jar of stones.
+import icons { Icon }
+import ./game { Game }
+import ./jar
+import ./labels { CauseIcon }
+import ./measures { Cause }
+import ./members { Member }
+import ./news
+import ./prose { listed }
+import ./town { Town, houses }
+
+pub view Gauges(game: Game, town: Town) {
+  <dl class="gauges">
+    for cause in Cause.all {
+      <div data-cause={cause.name}>
+        <dt>
+          <CauseIcon cause={cause}/>{cause.verb} if cause == game.aim { <em>" your aim"</em> }
+        </dt>
+        <dd>
+          for step in cause.steps() {
+            <span class="step" class.built={town.has(step)} data-tip={step.title}></span>
+          }
+          <span class="sr-only">"{town.progress(cause)} of {cause.steps().size} built"</span>
+        </dd>
+      </div>
+    }
+    <div class="figure">
+      <dt>"Households"</dt>
+      <dd>"{town.households()} of {houses}"</dd>
+    </div>
+    <Suspicion stones={jar.stones_after(game.history)}/>
+  </dl>
+}
+
+view Suspicion(stones: [Member]) {
+  live owners = stones.map(owner => owner.title).join(", ")
+
+  <div
+    class="figure suspicion"
+    class.grave={stones.size >= jar.capacity - 3}
+    data-tip={
+      if stones.is_empty() { "Nobody has a stone in the jar." } else { "Stones from {@owners}" }
+    }
+  >
+    <dt>"Black stones"</dt>
+    <dd>
+      <svg class="jar" viewBox="0 0 40 44" aria-hidden="true">
+        <path
+          d="M10 3 h20 v5 q8 3 8 10 v19 q0 6 -6 6 h-24 q-6 0 -6 -6 v-19 q0 -7 8 -10Z"
+          fill="#d9d2e6"
+        />
+        for i in 0..min(stones.size, jar.capacity) {
+          <circle class="stone" cx={[20, 9, 31][i % 3]} cy={36 - i / 3 * 11} r="5" fill="#17121d"/>
+        }
+      </svg>
+      "{stones.size} of {jar.capacity}"
+    </dd>
+  </div>
+}
+
+// What the Chair should know before arranging a session.
+pub view Briefing(game: Game, town: Town) {
+  live converts = game.converts().map(mind => "{mind.member.title} to {mind.banner().verb}")
+
+  <div class="briefing">
+    <p class="omen">
+      <Icon name={icons.cloud_lightning}/>
+      <b>"Coming next: {game.coming().title}."</b>
+      " {news.omen(town, game.coming())}"
+    </p>
+    if not @converts.is_empty() {
+      <p class="converts">
+        <Icon name={icons.shuffle}/><b>"Changed sides:"</b> " {listed(@converts)}."
+      </p>
+    }
+  </div>
+}
