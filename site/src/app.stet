@@ -1,3 +1,4 @@
+import ./farewell { Farewell }
 import ./office
 import ./chamber { Chamber }
 import ./welcome { Welcome }
@@ -6,6 +7,7 @@ view Page() {
   <div class="dark" id="top">
     match office.current {
       none => <Welcome/>
+      some(game) if game.stage is :farewell => <Farewell game={game}/>
       some(game) => <Chamber game={game}/>
     }
   </div>

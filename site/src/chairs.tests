@@ -1,0 +1,67 @@
+// Chairs who play by themselves.
+import ./agenda { Agenda, Change }
+import ./game { Game, forecast }
+import ./jar
+import ./measures { Cause, Proposal }
+import ./members { Member }
+import ./opinions { Council }
+
+// Plays a whole game, with `prepare` setting each session's agenda.
+pub fn played(seed: Int, aim: Cause, prepare: fn(edit Game)) -> Game {
+  var game = Game(seed, aim)
+  while game.stage != :farewell {
+    if game.stage is :planning { prepare(edit game) }
+    game.play(:proceed)
+  }
+
+  game
+}
+
+fn serves(proposal: Proposal, aim: Cause) -> Bool {
+  proposal.measures().any(measure => measure.cause == aim)
+}
+
+// Hides every rival in the drawer.
+pub fn bully(edit game: Game) {
+  for proposal in copy game.agenda.order { game.play(:arrange(:split(proposal))) }
+  for proposal in copy game.agenda.order {
+    if not serves(proposal, game.aim) { game.play(:arrange(:shelve(proposal))) }
+  }
+}
+
+// Sounds out the three waverers, and then tries each bundle with each proposal called last.
+pub fn scheme(edit game: Game) {
+  for member in [Member.cleo, :fitz, :ines] { game.play(:sound_out(member)) }
+  for proposal in copy game.agenda.order { game.play(:arrange(:split(proposal))) }
+  council = game.council()
+  best = plans_for(game.agenda).max_by(plan => promise(game, council, plan)) else return
+  for change in best { game.play(:arrange(change)) }
+}
+
+fn plans_for(agenda: Agenda) -> List<List<Change>> {
+  docket = agenda.order.flat_map(proposal => proposal.measures())
+  var plans = List<List<Change>>()
+  for i, a in docket {
+    for b in docket[i..] {
+      var bundled = copy agenda
+      bundled.apply(:bundle(a, b))
+      end = bundled.order.size - 1
+      for first in bundled.order {
+        for last in bundled.order {
+          plans.push([:bundle(a, b), :reorder(first, end), :reorder(last, end)])
+        }
+      }
+    }
+  }
+
+  plans
+}
+
+fn promise(game: Game, council: Council, plan: [Change]) -> Int {
+  var agenda = copy game.agenda
+  for change in plan { agenda.apply(change) }
+  expected = forecast(council, game.sounded, agenda)
+  stones = jar.stones_after(game.history + [expected]).size
+  if stones >= jar.capacity { return -100 }
+  (if serves(expected.winner, game.aim) { 10 } else { 0 }) - stones
+}

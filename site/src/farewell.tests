@@ -1,0 +1,53 @@
+import test_tabs { css }
+import ./chairs { bully, played, scheme }
+import ./visits { first_session, proceed, resume, vote_through, works_in }
+
+with test_tabs
+
+test "a whole term, which ends when the jar fills" {
+  tab = first_session()
+  for session in 1..=4 {
+    vote_through(tab)
+    if session == 2 {
+      expect tab.has_text(css(".forgiven"), "their way, Dov took back")
+      expect tab.texts(css(".suspicion dd")) == ["1 of 7"]
+    }
+
+    proceed(tab, "Open session {session + 1}")
+  }
+
+  vote_through(tab)
+  proceed(tab, "Face the council")
+  expect tab.is_visible("On the Removal of the Chair") and tab.is_visible("A Cautionary Tale")
+  expect tab.has_text(css(".speech"), "In 3 sessions, members protested")
+  expect works_in(tab) == [:nets, :beds, :survey, :bridge, :tramway]
+  tab.click("Chair another council")
+  tab.click("Move the town")
+  expect works_in(tab).is_empty() and tab.texts(css(".suspicion dd")) == ["0 of 7"]
+}
+
+test "a sealed town has no daylight, and keeps its farm" {
+  tab = resume(played(0, :seal, (edit game) => scheme(edit game)))
+  expect tab.is_visible("On the Retirement of Our Chair")
+    and tab.is_visible("A Model of Neutrality")
+  expect works_in(tab) == [:nets, :scaffold, :ribs, :dome, :beds, :mirrors, :survey]
+  expect tab.count(css(".daylight")) == 0 and tab.has_text(css(".speech"), "the crops grow on")
+  expect tab.has_text(css(".speech"), "8 of our 9 households")
+}
+
+test "a town that moves against the Chair's wishes leaves its street dark" {
+  tab = resume(played(0, :seal, (edit _) => {}))
+  expect tab.is_visible("The Good Sport")
+  expect tab.count(css(".old-street .lit")) == 0 and tab.count(css("[data-work=exodus] .lit")) > 0
+}
+
+test "six sessions with nothing settled still end in thanks" {
+  tab = resume(played(1, :seal, (edit game) => scheme(edit game)))
+  expect tab.is_visible("A Safe Pair of Hands") and tab.has_text(css(".speech"), "wrong to rush")
+}
+
+test "a bully's drawer is searched" {
+  tab = resume(played(1, :seal, (edit game) => bully(edit game)))
+  expect tab.has_text(css(".speech"), "In 2 sessions,")
+    and tab.has_text(css(".speech"), "found 6 proposals")
+}

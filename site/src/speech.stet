@@ -1,0 +1,87 @@
+// The council's last word, which is written from the minutes.
+import ./game { Ending, Game }
+import ./measures { Cause }
+import ./prose { works_named }
+import ./town { Town, houses }
+
+// How history remembers the Chair.
+pub table Legacy | title: Str              | aside: Str {
+  flawless       | "The Invisible Hand"    | "You got just what you wanted, lost nobody, and never cast a vote."
+  masterful      | "A Model of Neutrality" | "You got just what you wanted, and never cast a vote. Could you keep every household too?"
+  outplayed      | "The Good Sport"        | "It isn’t what you wanted. You smile, and accept the clock."
+  unfinished     | "A Safe Pair of Hands"  | "You never did get your way. Nobody will ever know that you had one."
+  pyrrhic        | "The Means and the End" | "They can take the gavel, but what passed has passed. You got what you wanted."
+  disgraced      | "A Cautionary Tale"     | "You lost the chair, and didn’t even get your way."
+}
+
+pub fn legacy_of(game: Game) -> Legacy {
+  town = game.town()
+  has_won = town.fate() == game.aim
+  if game.ending() == Ending.noticed {
+    return if has_won { :pyrrhic } else { :disgraced }
+  }
+
+  if has_won {
+    return if town.households() == houses { :flawless } else { :masterful }
+  }
+
+  if town.fate() is none { :unfinished } else { :outplayed }
+}
+
+pub fn paragraphs(game: Game) -> List<Text> {
+  town = game.town()
+  if game.ending() == Ending.noticed {
+    return [
+      "Chair, the jar is full, and we have done something that no council has done before. We have read the minutes.",
+      charges(game),
+      "Our votes were our own, and they stand. {achievements(town)} {fate_of(town)}",
+      "Leave the gavel on the table. From now on, the order of business will be drawn from Bram’s hat.",
+    ]
+  }
+
+  [
+    "Friends! When the roof fell in, we were nine people with eleven opinions. Only one among us had none at all.",
+    "{achievements(town)} {fate_of(town)}",
+    roll_call(town),
+    "Through it all, our dear Chair merely read out the list, in whatever order it happened to be. Please accept this clock.",
+  ]
+}
+
+fn charges(game: Game) -> Text {
+  disputed = game.history.count(minutes => not minutes.accusations().is_empty())
+  hidden = game.history.sum(minutes => minutes.agenda.drawer.size)
+  drawer = if hidden == 0 {
+    ""
+  } else {
+    " We also found {hidden.with_noun("proposal", "proposals")} in your drawer."
+  }
+
+  "In {disputed.with_noun("session", "sessions")}, members protested that most of us wanted something else, and they were right.{drawer}"
+}
+
+fn achievements(town: Town) -> Text {
+  if town.works.is_empty() { return "We built nothing, after full debate." }
+  "We gave Nether Flue {works_named(town.works)}."
+}
+
+// Each fate makes room for whatever the other causes got built.
+fn fate_of(town: Town) -> Text {
+  match town.fate() {
+    some(:seal) if town.has(:beds) =>
+      "The sky is shut out, and the crops grow on under the great lamp."
+    some(:seal) => "The sky is shut out, and the children already think that we made it up."
+    some(:farm) if town.has(:nets) =>
+      "The roof stays open, and the masons’ handiwork makes a fine trellis."
+    some(:farm) => "The roof stays open, and some of us have freckles."
+    some(:move) => "We live down the tunnel now, and take the tram back to tend all that we left."
+    none => "As for the hole, we feel that it would be wrong to rush."
+  }
+}
+
+fn roll_call(town: Town) -> Text {
+  if town.households() == houses {
+    return "Every trouble found us ready, and not one household gave up on us. What luck we had!"
+  }
+
+  "We had our troubles, but {town.households()} of our {houses} households are with us still."
+}

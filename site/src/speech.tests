@@ -1,0 +1,15 @@
+import ./measures { Measure }
+
+test "the last speech names every work that passed, and no other" (seed: u16, aim: Cause) {
+  var game = Game(seed, aim)
+  while game.stage != :farewell { game.play(:proceed) }
+  speech = paragraphs(game).join(" ")
+  for measure in Measure.all {
+    expect speech.contains(measure.title)
+      == game.history.any(minutes => minutes.winner.includes(measure))
+  }
+}
+
+expect fate_of(Town { works: [:beds, :dome] }).contains("the crops grow on")
+expect not fate_of(Town { works: [:dome] }).contains("crops")
+expect achievements(Town {}) == "We built nothing, after full debate."
