@@ -1,0 +1,33 @@
+import test_tabs { css }
+import ./visits { first_session, proceed, vote_through }
+
+with test_tabs
+
+test "the book gives nothing away while a session is being voted" {
+  tab = first_session()
+  proceed(tab, "Call the vote")
+  tab.click("Minutes")
+  expect tab.has_text(css("dialog"), "The book is blank.")
+}
+
+test "the book keeps an earlier session's tallies, votes and rankings as they were" {
+  tab = first_session()
+  vote_through(tab)
+  proceed(tab, "Open session 2")
+  vote_through(tab)
+  tab.click("Minutes")
+  expect tab.texts(css(".resolved")) == ["Resolved: Soil Beds"]
+  tab.click("Session 1")
+  expect tab.texts(css(".entry ol li")) == [
+    "Do Nothing 4–5 Rock Nets",
+    "Rock Nets 5–4 Soil Beds",
+    "Rock Nets 3–6 Survey",
+    "Survey 5–4 Cistern",
+  ]
+  rows = tab.texts(css("tbody tr"))
+  expect rows.size == 9
+  expect rows[2]
+    == "Cleo Do Nothing Soil Beds Survey Cistern Soil Beds › Cistern › Survey › Do Nothing › Rock Nets"
+  expect rows[8]
+    == "Ines Rock Nets Rock Nets Rock Nets Survey Rock Nets › Survey › Cistern › Do Nothing › Soil Beds"
+}
