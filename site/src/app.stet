@@ -1,3 +1,5 @@
+import widgets/dialog
+import widgets/tooltips
 import ./farewell { Farewell }
 import ./office
 import ./chamber { Chamber }
@@ -12,5 +14,7 @@ view Page() {
       some(game) if game.stage is :farewell => <Farewell game={game}/>
       some(game) => <Chamber game={game}/>
     }
+    <dialog.ConfirmDialog/>
+    <tooltips.Tooltips/>
   </div>
 }

@@ -1,4 +1,5 @@
 import test_tabs { css, open_tab }
+import ./visits { first_session, order_in, proceed }
 
 with test_tabs
 
@@ -22,4 +23,50 @@ test "a save that can't be read leads to the first screen" {
   tab.store(:local, "term", `{"game":{"seed":"what"}}`)
   tab.reload()
   expect tab.is_visible("Seal the roof")
+}
+
+test "resigning asks first" {
+  tab = first_session()
+  tab.click("Resign")
+  tab.click("Stay on")
+  expect tab.is_visible("Session 1 of 6")
+  tab.click("Resign")
+  tab.click("Hand in the gavel")
+  expect tab.is_visible("Seal the roof")
+}
+
+test "the handbook opens and closes" {
+  tab = first_session()
+  tab.click("How to play")
+  expect tab.has_text(css("dialog"), "At 7 stones you’re out.")
+  tab.press("escape")
+  expect tab.count(css("dialog")) == 0
+}
+
+test "two tabs share one game, and one allowance of soundings" {
+  first = first_session()
+  second = open_tab("/")
+  for (tab, name) in [(first, "Bram"), (second, "Cleo"), (first, "Dov")] {
+    tab.click(name)
+    tab.click("Sound out {name}")
+  }
+
+  second.click("Esme")
+  expect second.is_disabled("Sound out Esme")
+  second.click("Bundle Cistern")
+  proceed(first, "Call the vote")
+  expect order_in(second).is_empty() and second.is_visible("Next vote")
+}
+
+test "clicking at random never breaks the page" { first_session().run_random_steps(150) }
+
+test "each stage fits a phone" {
+  tab = first_session()
+  tab.resize(360, 740)
+  tab.click("Bundle Cistern")
+  tab.click("with Rock Nets")
+  for step in ["Call the vote", "Next vote", "Next vote", "Declare the result", "Open session 2"] {
+    expect not tab.overflows_horizontally(css("html"))
+    proceed(tab, step)
+  }
 }

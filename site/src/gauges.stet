@@ -60,9 +60,17 @@ view Suspicion(stones: [Member]) {
 
 // What the Chair should know before arranging a session.
 pub view Briefing(game: Game, town: Town) {
+  live built = town.progress(game.aim)
   live converts = game.converts().map(mind => "{mind.member.title} to {mind.banner().verb}")
 
   <div class="briefing">
+    if game.aim.steps().get(@built) is some(step) {
+      <p class="goal">
+        <Icon name={icons.target}/>
+        <b>"You want the {step.title},"</b>
+        " step {@built + 1} of {game.aim.steps().size}, without filling the jar."
+      </p>
+    }
     <p class="omen">
       <Icon name={icons.cloud_lightning}/>
       <b>"Coming next: {game.coming().title}."</b>

@@ -13,6 +13,8 @@ test "the gauges follow what passed, who left and who accused" {
     == ["0 of 4 built", "0 of 4 built", "1 of 4 built", "8 of 9", "2 of 7"]
   expect tab.count(css(".stone")) == 2 and tab.attribute(css(".built"), "data-tip") == "Survey"
   proceed(tab, "Open session 2")
+  expect tab.texts(css(".goal"))
+    == ["You want the Rock Nets, step 1 of 4, without filling the jar."]
   expect tab.texts(css(".omen"))
     == ["Coming next: The Dust Cough. Without the Bridge or the Infirmary, a household will leave."]
 }

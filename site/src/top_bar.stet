@@ -1,9 +1,24 @@
 import icons { Icon }
 import widgets/dialog
 import ./game { Game, sessions }
+import ./handbook { Handbook }
 import ./minute_book { MinuteBook }
+import ./office
 
-type Reading = minutes
+type Reading = handbook | minutes
+
+action resign() {
+  skip if running
+
+  is_sure = await dialog.confirm(
+    "Resign the chair?",
+    detail: "This town and its minutes will be lost.",
+    accept: "Hand in the gavel",
+    decline: "Stay on",
+    is_destructive: true,
+  )
+  if is_sure { office.leave_office() }
+}
 
 pub view TopBar(game: Game) {
   var reading: Reading? = none
@@ -12,14 +27,23 @@ pub view TopBar(game: Game) {
     <h1>"The Chair Has No Vote"</h1>
     <p class="eyebrow session">"Session {game.session()} of {sessions}"</p>
     <div class="books">
+      <button class="ghost" on.click={@reading = :handbook}>
+        <Icon name={icons.info}/>"How to play"
+      </button>
       <button class="ghost" on.click={@reading = :minutes}>
         <Icon name={icons.book_open}/>"Minutes"
       </button>
+      if game.stage is not :farewell {
+        <button class="ghost" on.click={resign()}><Icon name={icons.door_open}/>"Resign"</button>
+      }
     </div>
   </header>
   match @reading {
     some(:minutes) => <Booklet title="The Minute Book" on.close={@reading = none}>
       <MinuteBook history={game.history}/>
+    </Booklet>
+    some(:handbook) => <Booklet title="The Chair’s Handbook" on.close={@reading = none}>
+      <Handbook/>
     </Booklet>
     none => {}
   }

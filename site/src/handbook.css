@@ -1,0 +1,3 @@
+dl { max-width: 38rem; }
+dt { margin-top: 0.8rem; color: inherit; font: bold 1.15rem var(--font-heading); }
+dd { margin-top: 0.15rem; color: #ddd2dc; }

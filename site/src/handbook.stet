@@ -1,0 +1,31 @@
+import ./game { sessions, soundings }
+import ./jar
+
+pub view Handbook() {
+  <dl>
+    <dt>"Get your way"</dt>
+    <dd>
+      "Each cause has four steps, and the first to finish ends your term. You have {sessions} sessions, and one proposal passes in each."
+    </dd>
+    <dt>"Set the order"</dt>
+    <dd>
+      "Proposals meet two at a time, from the top of the paper, and members vote for the one they rank higher. Majorities often go in circles, so what’s called late has the advantage. Drag a proposal, or press its handle and use the arrow keys."
+    </dd>
+    <dt>"Bundle, split, shelve"</dt>
+    <dd>
+      "A bundle passes or fails whole. Sweeten your own measure with a popular one, or chain a rival to something that its friends hate. What you shelve gets no vote, but members still know that they could have had it."
+    </dd>
+    <dt>"Sound people out"</dt>
+    <dd>
+      "The clerk’s forecast goes by what members say in public, and each of them is hiding something. You can learn {soundings} secrets a session. On the paper, a solid initial is a sure vote, and a dashed one is a guess. The expected winner is chalked onto the town."
+    </dd>
+    <dt>"Don’t get noticed"</dt>
+    <dd>
+      "If a majority preferred a member’s first choice to the winner, that member accuses you, and drops a black stone in the jar. At {jar.capacity} stones you’re out. A member whose first choice passes takes their stones back."
+    </dd>
+    <dt>"Mind the town"</dt>
+    <dd>
+      "Trouble comes between sessions, and costs a household unless the right thing has been built. Either way, it changes minds."
+    </dd>
+  </dl>
+}
