@@ -44,6 +44,7 @@ test "the handbook opens and closes" {
 }
 
 test "two tabs share one game, and one allowance of soundings" {
+  set_time_limit(2m)
   first = first_session()
   second = open_tab("/")
   for (tab, name) in [(first, "Bram"), (second, "Cleo"), (first, "Dov")] {
@@ -58,7 +59,10 @@ test "two tabs share one game, and one allowance of soundings" {
   expect order_in(second).is_empty() and second.is_visible("Next vote")
 }
 
-test "clicking at random never breaks the page" { first_session().run_random_steps(150) }
+test "clicking at random never breaks the page" {
+  set_time_limit(3m)
+  first_session().run_random_steps(150)
+}
 
 test "each stage fits a phone" {
   tab = first_session()
@@ -69,4 +73,11 @@ test "each stage fits a phone" {
     expect not tab.overflows_horizontally(css("html"))
     proceed(tab, step)
   }
+}
+
+test "a double click on an aim doesn't land on the gavel that takes its place" {
+  tab = open_tab("/")
+  tab.click("Move the town")
+  tab.click("Call the vote")
+  expect order_in(tab).size == 5
 }

@@ -50,17 +50,24 @@ pub view Chamber(game: Game) {
 
 // One button moves every stage along, so it keeps the keyboard's focus.
 view Gavel(game: Game) {
-  action proceed() {
-    skip if running
+  var is_ready = false
 
-    office.play(:proceed)
-    Window.scroll_to("top")
+  // The pause keeps the second half of a double click from calling a vote, or skipping one.
+  task pause {
+    run while not @is_ready
 
-    // The pause keeps a double click from skipping a vote, or from starting the next session's.
     await sleep(400ms)
+    @is_ready = true
   }
 
-  <button class="gavel" class.pinned={game.stage is not :planning} on.click={proceed()}>
+  fn proceed() {
+    if not @is_ready { return }
+    @is_ready = false
+    office.play(:proceed)
+    Window.scroll_to("top")
+  }
+
+  <button class="gavel" class.pinned={game.stage is :voting(_)} on.click={proceed()}>
     <Icon name={icons.gavel}/>{next_step(game)}
   </button>
 }

@@ -10,6 +10,7 @@ pub fn resume(game: Game) -> BrowserTab {
   tab = open_tab("/")
   tab.store(:local, "term", json.encode(Saved { game }))
   tab.reload()
+  wait(500ms)
   tab
 }
 
