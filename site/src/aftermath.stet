@@ -1,5 +1,5 @@
 // What the members make of a result, and what becomes of the town.
-import ./game { Game }
+import ./game { Ending, Game }
 import ./jar
 import ./labels { Label }
 import ./members { Member, seats }
@@ -78,5 +78,8 @@ pub view Gazette(game: Game, minutes: Minutes) {
       </p>
     }
     if @accusers.is_empty() { <p>"The Chair was thanked for an impartial evening."</p> }
+    if game.ending() == Ending.noticed {
+      <p>"The jar is full. The Chair has been asked to stay behind."</p>
+    }
   </article>
 }

@@ -35,7 +35,7 @@ pub view Chamber(game: Game) {
     </div>
     <section class="paper light" aria-label="The Chair’s papers" tabindex="-1">
       match game.stage {
-        :planning => <OrderPaper expected={@expected} sounded={game.sounded}/>
+        :planning => <OrderPaper game={game} expected={@expected}/>
         :voting(shown) => <Proceedings
           taken={@outcome.divisions[..shown]}
           expected={@expected.divisions}

@@ -5,6 +5,7 @@ import ./visits { first_session, proceed, resume, vote_through, works_in }
 with test_tabs
 
 test "a whole term, which ends when the jar fills" {
+  set_time_limit(2m)
   tab = first_session()
   for session in 1..=4 {
     vote_through(tab)
@@ -16,7 +17,9 @@ test "a whole term, which ends when the jar fills" {
     proceed(tab, "Open session {session + 1}")
   }
 
+  expect tab.has_text(css(".goal"), "too late for your aim")
   vote_through(tab)
+  expect tab.has_text(css(".gazette"), "The jar is full.")
   proceed(tab, "Face the council")
   expect tab.is_visible("On the Removal of the Chair") and tab.is_visible("A Cautionary Tale")
   expect tab.has_text(css(".speech"), "In 3 sessions, members protested")

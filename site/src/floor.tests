@@ -39,3 +39,12 @@ test "the two sides stand apart, in their seating order" {
   division = Division { holder: :nothing, challenger: :single(:nets), votes }
   expect Member.all.map(member => standing_place(division, member)) == [7, 0, 1, 8, 2, 3, 9, 4, 5]
 }
+
+test "Cleo's secret upsets the forecast that the nets beat the cistern" {
+  tab = first_session()
+  for title in ["Soil Beds", "Survey"] { tab.click("Shelve {title}") }
+  expect tab.is_visible("Should lose to Rock Nets, 4–5")
+  proceed(tab, "Call the vote")
+  proceed(tab, "Next vote")
+  expect tab.texts(css(".lobby.won .label")) == ["Cistern"] and tab.count(css(".upset")) == 1
+}

@@ -1,6 +1,6 @@
 // How things stand: each cause's progress, the town's size and the jar of stones.
 import icons { Icon }
-import ./game { Game }
+import ./game { Game, sessions }
 import ./jar
 import ./labels { CauseIcon }
 import ./measures { Cause }
@@ -64,7 +64,13 @@ pub view Briefing(game: Game, town: Town) {
   live converts = game.converts().map(mind => "{mind.member.title} to {mind.banner().verb}")
 
   <div class="briefing">
-    if game.aim.steps().get(@built) is some(step) {
+    if game.aim.steps().size - @built > sessions - game.history.size {
+      <p class="goal">
+        <Icon name={icons.target}/>
+        <b>"It’s too late for your aim,"</b>
+        " but not for a dignified retirement."
+      </p>
+    } else if game.aim.steps().get(@built) is some(step) {
       <p class="goal">
         <Icon name={icons.target}/>
         <b>"You want the {step.title},"</b>

@@ -3,6 +3,8 @@ import icons { Icon }
 import extra/sortable { Sortable }
 import widgets/menus { Menu, MenuItem }
 import ./agenda { Agenda, Change }
+import ./game { Game }
+import ./jar
 import ./labels { Label }
 import ./measures { Proposal }
 import ./members { Member }
@@ -11,7 +13,7 @@ import ./office
 import ./prose { names_of }
 import ./voting { Division, Side }
 
-pub view OrderPaper(expected: Minutes, sounded: [Member]) {
+pub view OrderPaper(game: Game, expected: Minutes) {
   live agenda = expected.agenda
 
   <h2>"Order Paper"</h2>
@@ -32,7 +34,7 @@ pub view OrderPaper(expected: Minutes, sounded: [Member]) {
         <Tools agenda={@agenda} proposal={proposal}/>
         <p class="hint pitch">{proposal.pitch()}</p>
         if expected.divisions.first_where(it => it.challenger == proposal) is some(division) {
-          <Guess division={division} sounded={sounded}/>
+          <Guess division={division} sounded={game.sounded}/>
         } else {
           <p class="opener">"Takes the floor first."</p>
         }
@@ -40,7 +42,7 @@ pub view OrderPaper(expected: Minutes, sounded: [Member]) {
     }
   </Sortable>
   if not @agenda.drawer.is_empty() { <Drawer agenda={@agenda}/> }
-  <Forecast expected={expected}/>
+  <Forecast history={game.history} expected={expected}/>
 }
 
 view Tools(agenda: Agenda, proposal: Proposal) {
@@ -117,7 +119,8 @@ view Drawer(agenda: Agenda) {
   </div>
 }
 
-view Forecast(expected: Minutes) {
+view Forecast(history: [Minutes], expected: Minutes) {
+  live stones = jar.stones_after(history + [expected]).size
   live accusers = expected.accusations().map(accusation => accusation.member)
 
   <div class="forecast" role="status">
@@ -127,6 +130,11 @@ view Forecast(expected: Minutes) {
       <p>"Nobody accuses you."</p>
     } else {
       <p class="alarm">"You’re accused by {names_of(@accusers)}."</p>
+    }
+    if @stones >= jar.capacity {
+      <strong class="alarm outlook">"That would fill the jar, and end your term."</strong>
+    } else {
+      <small class="outlook">"The jar would hold {@stones} of {jar.capacity}."</small>
     }
   </div>
 }

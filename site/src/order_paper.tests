@@ -1,6 +1,6 @@
 // The figures here are worked out by hand from the rankings in visits.tests.
 import test_tabs { css }
-import ./visits { first_session, order_in }
+import ./visits { first_session, order_in, proceed, vote_through }
 
 with test_tabs
 
@@ -54,4 +54,15 @@ test "all but one measure can be shelved, and each can be restored" {
   expect order_in(tab) == ["Do Nothing", "Cistern", "Soil Beds"]
     and tab.is_visible("Shelve Cistern")
   expect tab.texts(css(".drawer .label")) == ["Rock Nets", "Survey"]
+}
+
+test "the clerk warns of an agenda that would fill the jar" {
+  tab = first_session()
+  expect tab.texts(css(".outlook")) == ["The jar would hold 3 of 7."]
+  for title in ["Soil Beds", "Survey", "Cistern"] { tab.click("Shelve {title}") }
+  vote_through(tab)
+  proceed(tab, "Open session 2")
+  tab.click("Split Scaffold + Infirmary")
+  for title in ["Soil Beds", "Survey", "Infirmary"] { tab.click("Shelve {title}") }
+  expect tab.texts(css(".outlook")) == ["That would fill the jar, and end your term."]
 }
