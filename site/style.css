@@ -15,7 +15,15 @@
 html, body, .dark { background: var(--rock); }
 h1, h2, h3, p, blockquote, dl, dd { margin: 0; }
 h2 { font-family: var(--font-heading); }
-dialog { background: var(--panel); }
+
+dialog {
+  --background: var(--panel);
+  --card: var(--panel);
+  --popover: var(--panel);
+  background: var(--panel);
+}
+
+dialog :is(td, th) { padding-inline: 0.5rem; background: var(--panel); }
 
 [data-cause="seal"] { --cause: light-dark(#2f528f, #a9c3f5); }
 [data-cause="farm"] { --cause: light-dark(#2c611f, #a5dc74); }
@@ -41,11 +49,23 @@ dialog { background: var(--panel); }
 }
 
 .tag[data-cause] { color: var(--cause); }
-.tag svg { display: inline; width: 1em; height: 1em; margin-inline-end: 0.25em; vertical-align: -0.14em; }
+
+.tag svg {
+  display: inline;
+  width: 1em;
+  height: 1em;
+  margin-inline-end: 0.25em;
+  vertical-align: -0.14em;
+}
 
 .panel { flex: 1; padding: 0.8rem 1rem; border-radius: 10px; background: var(--panel); }
 .portrait { display: block; width: 100%; max-width: 4.6rem; height: auto; }
 
 /* All nine members in a row, each above their name. */
 .faces { display: grid; grid-template-columns: repeat(9, minmax(0, 1fr)); }
-.faces > div { display: grid; justify-items: center; font: bold clamp(0.7rem, 2.4vw, 1rem) / 1.5 var(--font-heading); }
+
+.faces > div {
+  display: grid;
+  justify-items: center;
+  font: bold clamp(0.7rem, 2.4vw, 1rem) / 1.5 var(--font-heading);
+}

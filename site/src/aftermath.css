@@ -5,7 +5,16 @@
 .accusation small { font-family: var(--font-sans); white-space: nowrap; }
 
 .gazette { display: grid; gap: 0.6rem; font: 1.12rem/1.4 var(--font-heading); }
-.masthead { padding-bottom: 0.4rem; border-bottom: 4px double; font-size: 1.9rem; font-variant: small-caps; font-weight: bold; text-align: center; }
+
+.masthead {
+  padding-bottom: 0.4rem;
+  border-bottom: 4px double;
+  font-size: 1.9rem;
+  font-variant: small-caps;
+  font-weight: bold;
+  text-align: center;
+}
+
 .gazette h2 { display: grid; gap: 0.5rem; margin-top: 0.5rem; text-align: center; }
 .gazette h2 :global(.label) { line-height: 1.5; }
 .standfirst { font-style: italic; text-align: center; }

@@ -55,7 +55,7 @@ pub view Gazette(game: Game, minutes: Minutes) {
     </h2>
     <p class="standfirst">{minutes.winner.pitch()}</p>
     if game.town().seasons.get(game.session() - 1) is some(season) {
-      <h3>"Then Came {season.trouble.title}"</h3>
+      <h3>"And Then: {season.trouble.title}"</h3>
       <p class="report">{news.report(season)}</p>
       <p class="lesson">
         "It leaves {names_of(dreaded_by(season.trouble))} keener to {lesson_of(season).aim.lower_ascii()}."

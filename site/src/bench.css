@@ -13,16 +13,41 @@
 .seat:hover { background: #ffffff0d; }
 .seat[aria-pressed="true"] { background: var(--panel); box-shadow: inset 0 0 0 1px var(--lamp); }
 .seat b { font: bold clamp(0.72rem, 2.4vw, 1rem) / 1.4 var(--font-heading); }
-.banner { display: flex; gap: 0.2rem; align-items: center; color: var(--cause); font-size: 0.78rem; }
+
+.banner {
+  display: flex;
+  gap: 0.2rem;
+  align-items: center;
+  color: var(--cause);
+  font-size: 0.78rem;
+}
+
 .banner :global(svg), .sounded :global(svg) { width: 0.85rem; height: 0.85rem; }
-.sounded { position: absolute; top: 0.1rem; right: 0.1rem; display: flex; padding: 0.15rem; border-radius: 50%; background: var(--lamp); color: var(--rock); }
+
+.sounded {
+  position: absolute;
+  top: 0.1rem;
+  right: 0.1rem;
+  display: flex;
+  padding: 0.15rem;
+  border-radius: 50%;
+  background: var(--lamp);
+  color: var(--rock);
+}
 
 .interview { display: grid; grid-template-columns: 1fr 17.5rem; gap: 0.8rem 1.2rem; outline: none; }
 .talk { display: grid; gap: 0.5rem; align-content: start; }
 h2 { font-size: 1.3rem; }
 .ask { border: 1px solid var(--lamp); background: none; color: var(--lamp); }
 .ask:hover:enabled { background: #ffd98a22; }
-blockquote { padding: 0; border: 0; color: var(--lamp); font: italic 1.15rem/1.3 var(--font-heading); }
+
+blockquote {
+  padding: 0;
+  border: 0;
+  color: var(--lamp);
+  font: italic 1.15rem/1.3 var(--font-heading);
+}
+
 .ranking { margin: 0.2rem 0 0; padding-inline-start: 1.3rem; line-height: 1.75; }
 .ranking li { margin: 0; }
 

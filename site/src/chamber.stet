@@ -17,7 +17,7 @@ pub view Chamber(game: Game) {
   live outcome = game.history.get(game.session() - 1) else game.outcome()
 
   <main class="chamber">
-    <div class="scene" id="scene">
+    <div class="scene">
       <Panorama
         town={@town}
         planned={if game.stage is :planning { @expected.winner.measures() } else { [] }}

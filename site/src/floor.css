@@ -12,13 +12,29 @@
 
 .voter.won { border-color: var(--lamp); }
 .lobbies { display: flex; flex: 1; gap: 0.6rem; }
-.lobby { display: grid; gap: 0.4rem; place-content: center; font-size: clamp(0.85rem, 2vw, 1.15rem); text-align: center; }
+
+.lobby {
+  display: grid;
+  gap: 0.4rem;
+  place-content: center;
+  font-size: clamp(0.85rem, 2vw, 1.15rem);
+  text-align: center;
+}
+
 .lobby strong { font: bold clamp(2.5rem, 7vw, 5rem) / 1 var(--font-heading); color: #a696b3; }
 .lobby.won { box-shadow: inset 0 0 0 2px var(--lamp); }
 .lobby.won strong { color: var(--lamp); }
 
 .proceedings { margin: 0; padding: 0; list-style: none; }
-.proceedings li { display: grid; gap: 0.15rem; margin: 0; padding: 0.6rem 0; border-bottom: 1px solid #cdb88e; }
+
+.proceedings li {
+  display: grid;
+  gap: 0.15rem;
+  margin: 0;
+  padding: 0.6rem 0;
+  border-bottom: 1px solid #cdb88e;
+}
+
 .count b { margin-inline-end: 0.35rem; font: bold 1.35rem var(--font-heading); }
 .count.lost b { color: #7a6a58; font-weight: normal; }
 .count.lost :global(.tag) { text-decoration: line-through; }

@@ -12,8 +12,24 @@
 
 dt { color: var(--cause, #c2afc0); font-weight: bold; white-space: nowrap; }
 dt em { color: var(--lamp); font: italic 0.9rem var(--font-heading); }
-dd { display: flex; gap: 3px; align-items: center; height: 1.3rem; font: bold 1.15rem var(--font-heading); }
-.step { flex: 1; height: 0.65rem; border: 1px solid var(--cause); border-radius: 3px; opacity: 0.5; transition: background 1s; }
+
+dd {
+  display: flex;
+  gap: 3px;
+  align-items: center;
+  height: 1.3rem;
+  font: bold 1.15rem var(--font-heading);
+}
+
+.step {
+  flex: 1;
+  height: 0.65rem;
+  border: 1px solid var(--cause);
+  border-radius: 3px;
+  opacity: 0.5;
+  transition: background 1s;
+}
+
 .step.built { background: var(--cause); opacity: 1; }
 .suspicion { position: relative; padding-inline-start: 2.7rem; }
 .suspicion.grave dd { color: var(--ember); }
@@ -21,7 +37,14 @@ dd { display: flex; gap: 3px; align-items: center; height: 1.3rem; font: bold 1.
 
 .briefing { display: grid; gap: 0.15rem; padding-inline: 1rem; }
 .briefing b { color: var(--lamp); }
-dt :global(svg), .briefing :global(svg) { display: inline; width: 1em; height: 1em; margin-inline-end: 0.35em; vertical-align: -0.14em; }
+
+dt :global(svg), .briefing :global(svg) {
+  display: inline;
+  width: 1em;
+  height: 1em;
+  margin-inline-end: 0.35em;
+  vertical-align: -0.14em;
+}
 
 @media (max-width: 620px) {
   .gauges { grid-template-columns: repeat(3, 1fr); column-gap: 0.6rem; padding-inline: 0.6rem; }

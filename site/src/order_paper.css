@@ -20,7 +20,19 @@
 
 .tools { display: flex; gap: 0.25rem; align-items: center; min-height: 1.65rem; }
 .tools small { margin-inline-end: 0.3rem; font-weight: bold; }
-.tool { height: auto; min-height: 1.65rem; padding: 0 0.5rem; border: 1px solid #cdb88e; background: none; font-size: 0.78rem; }
+
+.tool {
+  display: inline-flex;
+  align-items: center;
+  align-content: center;
+  height: auto;
+  min-height: 1.65rem;
+  padding: 0 0.5rem;
+  border: 1px solid #cdb88e;
+  background: none;
+  font-size: 0.78rem;
+}
+
 .tool:hover { background: #efe0bf; }
 
 .pitch { grid-column: 1 / -1; }
@@ -42,7 +54,15 @@
 
 .initial.certain { border-style: solid; background: var(--side); color: #fff; }
 
-.drawer { display: grid; gap: 0.25rem; padding: 0.5rem 0.6rem; border-radius: 7px; background: #e9dab8; box-shadow: inset 0 2px 5px #0003; }
+.drawer {
+  display: grid;
+  gap: 0.25rem;
+  padding: 0.5rem 0.6rem;
+  border-radius: 7px;
+  background: #e9dab8;
+  box-shadow: inset 0 2px 5px #0003;
+}
+
 .forecast { display: grid; gap: 0.25rem; padding-top: 0.6rem; border-top: 3px double #cdb88e; }
 
 @media (pointer: coarse) {

@@ -19,11 +19,24 @@
 .panorama :global(.mote) { fill: #fff6dc; opacity: 0.6; }
 .panorama :global(.steam) { opacity: 0.5; }
 
+/* What falls through the hole is drawn as dashes that slide down their lines. */
+.weather {
+  stroke: var(--horizon);
+  stroke-width: 3.5;
+  stroke-linecap: round;
+  stroke-dasharray: 0 60;
+  opacity: 0.7;
+  --fall: 3s;
+}
+
+[data-weather="rains"] .weather { stroke-width: 1.3; stroke-dasharray: 14 46; --fall: 0.45s; }
+
 .chalk :global(*) { fill: none; stroke: #fff; stroke-width: 1.4; stroke-dasharray: 4 4; }
 .chalk :global(.shine) { display: none; }
 .chalk { opacity: 0.85; filter: drop-shadow(0 0 1px #000); }
 
 @media (prefers-reduced-motion: no-preference) {
+  .weather { animation: fall var(--fall) linear infinite; }
   .fresh { animation: build 2.4s ease-out; }
   .panorama :global(:is(.mote, .steam)) { animation: drift 7s ease-in-out infinite; }
   .work :global(.tram) { animation: shuttle 9s ease-in-out infinite alternate; }
@@ -43,3 +56,4 @@
 
 @keyframes shuttle { to { translate: 170px 0; } }
 @keyframes turn { to { rotate: 1turn; } }
+@keyframes fall { to { stroke-dashoffset: -60; } }

@@ -24,6 +24,13 @@ pub view Panorama(town: Town, planned: [Measure] = [], fresh: [Measure] = []) {
   >
     <Cave/>
     if not town.has(:dome) { <Daylight/> }
+    if town.fate() is none and town.seasons.last()?.trouble is some(:rains | :frost | :cough) {
+      <g class="weather">
+        for i in 0..14 {
+          <path d="M{514 + i * 13} {i * 29 % 50} L{490 + i * 19} 380"/>
+        }
+      </g>
+    }
     <g class="old-street">
       for i, (x, y) in plots key i {
         <House x={x} y={y} is_lit={i < @at_home}/>

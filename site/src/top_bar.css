@@ -12,7 +12,15 @@
 h1 { color: var(--lamp); font-size: 1.35rem; }
 .books { display: flex; margin-inline-start: auto; }
 .booklet { width: fit-content; max-width: min(74rem, 100vw - 1rem); }
-.cover { display: flex; gap: 1rem; align-items: center; justify-content: space-between; margin-bottom: 0.5rem; }
+
+.cover {
+  display: flex;
+  gap: 1rem;
+  align-items: center;
+  justify-content: space-between;
+  margin-bottom: 0.5rem;
+}
+
 h2 { color: var(--lamp); font-size: 1.5rem; }
 
 @media (max-width: 620px) {
