@@ -1,5 +1,5 @@
 import test_tabs { css, open_tab }
-import ./visits { first_session, order_in, proceed }
+import ./visits { first_session, order_in, proceed, vote_through }
 
 with test_tabs
 
@@ -80,4 +80,13 @@ test "a double click on an aim doesn't land on the gavel that takes its place" {
   tab.click("Move the town")
   tab.click("Call the vote")
   expect order_in(tab).size == 5
+}
+
+test "a save whose votes have been doctored is refused" {
+  tab = first_session()
+  vote_through(tab)
+  saved = tab.stored(:local, "term") else panic("the game is saved after every move")
+  tab.store(:local, "term", saved.replace(`"votes":["challenger"`, `"votes":["holder"`))
+  tab.reload()
+  expect tab.count(css(".aim")) == 3
 }

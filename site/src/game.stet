@@ -2,11 +2,11 @@
 import json { Json }
 import ./agenda { Agenda, Change }
 import ./jar
-import ./measures { Cause }
+import ./measures { Cause, Measure }
 import ./members { Member }
 import ./minutes { Minutes, hold_session }
 import ./opinions { Council, Mind, as_known, council_for, rankings_of }
-import ./town { Town, town_after }
+import ./town { Town, has_passed, town_after }
 import ./troubles { Trouble, almanac }
 
 pub const sessions = 6
@@ -49,7 +49,11 @@ fn clerks_draft(seed: Int, history: [Minutes]) -> Agenda {
   agenda
 }
 
-pub fn Game.town(self) -> Town { town_after(almanac(@seed), @history) }
+pub fn Game.town(self) -> Town {
+  claim every measure: Measure { result.has(measure) == has_passed(@history, measure) }
+
+  town_after(almanac(@seed), @history)
+}
 
 // Sessions are counted from 1. One stays current until the next is opened.
 pub fn Game.session(self) -> Int {
@@ -74,7 +78,12 @@ pub fn Game.converts(self) -> List<Mind> {
 }
 
 // The session as it will really go, if the gavel falls on this agenda.
-pub fn Game.outcome(self) -> Minutes { hold_session(@agenda, rankings_of(@council(), @agenda)) }
+pub fn Game.outcome(self) -> Minutes {
+  claim result.agenda == @agenda
+  claim every seat, mind in @council() { result.rankings[seat] == mind.rank(@agenda.available()) }
+
+  hold_session(@agenda, rankings_of(@council(), @agenda))
+}
 
 // The session as the clerk expects it to go, knowing only what the Chair does.
 pub fn forecast(council: Council, sounded: [Member], agenda: Agenda) -> Minutes {

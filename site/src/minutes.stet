@@ -27,6 +27,9 @@ pub type Minutes {
 pub fn hold_session(agenda: Agenda, rankings: Rankings) -> Minutes {
   claim result.agenda == agenda and result.rankings == rankings
 
+  // Nothing passes that wasn't put to the council.
+  claim agenda.order.has(result.winner)
+
   divisions = vote_in_order(rankings, agenda.order)
   Minutes { agenda, rankings, winner: divisions[divisions.size - 1].winner(), divisions }
 }

@@ -91,11 +91,19 @@ pub fn vote_in_order(rankings: Rankings, order: [Proposal]) -> List<Division> {
     division.follows(rankings) and division.challenger == order[i + 1]
   }
 
+  claim every division in result { order.has(division.winner()) }
   claim result[0].holder == order[0]
   claim every i in 1..result.size { result[i].holder == result[i - 1].winner() }
 
   var divisions = List<Division>(), holder = order[0]
   for challenger in order[1..] {
+    invariant order.has(holder) and every taken in divisions { order.has(taken.winner()) }
+    invariant if divisions.is_empty() {
+      holder == order[0]
+    } else {
+      divisions[0].holder == order[0] and holder == divisions[divisions.size - 1].winner()
+    }
+
     division = divide(rankings, holder, challenger)
     holder = division.winner()
     divisions.push(division)
