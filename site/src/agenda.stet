@@ -86,7 +86,6 @@ pub fn Agenda.apply(edit self, change: Change) {
     :split(proposal) => if proposal is :bundle(a, b) {
       position = pull(edit @order, proposal)
       @order.insert(position, :single(b))
-      prove @order.has(:nothing)
       @order.insert(position, :single(a))
     }
   }

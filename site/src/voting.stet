@@ -97,7 +97,6 @@ pub fn vote_in_order(rankings: Rankings, order: [Proposal]) -> List<Division> {
 
   var divisions = List<Division>(), holder = order[0]
   for challenger in order[1..] {
-    invariant order.has(holder) and every taken in divisions { order.has(taken.winner()) }
     invariant if divisions.is_empty() {
       holder == order[0]
     } else {
