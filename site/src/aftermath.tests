@@ -36,3 +36,14 @@ test "a work that passes in time saves the town" {
   expect tab.count(css(".scar")) == 0 and tab.count(css(".bunting")) == 1
   expect tab.texts(css(".accusation b")) == ["Fitz", "Gwen", "Hob"]
 }
+
+test "each edition has its own session's news" {
+  tab = first_session()
+  vote_through(tab)
+  expect tab.texts(css(".gazette .alarm"))
+    == ["Into the jar: a black stone each from Cleo and Dov."]
+  proceed(tab, "Open session 2")
+  vote_through(tab)
+  expect tab.is_visible("And Then: The Dust Cough") and tab.has_text(css(".report"), "The Gabbros")
+  expect tab.count(css(".gazette .alarm")) == 0 and tab.is_visible("Nobody cries foul.")
+}
