@@ -6,7 +6,7 @@ import ./measures { Cause, Measure }
 import ./members { Member }
 import ./minutes { Minutes, hold_session }
 import ./opinions { Council, Mind, as_known, council_for, rankings_of }
-import ./town { Town, has_passed, town_after }
+import ./town { Town, has_passed, is_settled, town_after }
 import ./troubles { Trouble, almanac }
 
 pub const sessions = 6
@@ -97,6 +97,11 @@ pub fn Game.ending(self) -> Ending? {
   }
 
   claim if result is none { @history.size < sessions }
+
+  // It takes seven stones to remove the Chair, and seven always do.
+  claim (result == Ending.noticed) == (jar.all_grudges(@history) >= 7)
+  claim (result is none)
+    == (jar.all_grudges(@history) < 7 and @history.size < 6 and not is_settled(@history))
 
   if jar.stones_after(@history).size >= jar.capacity { return :noticed }
   if @town().fate() is not none or @history.size == sessions { return :thanked }

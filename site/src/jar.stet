@@ -5,21 +5,92 @@ import ./minutes { Minutes }
 // With this many stones in the jar, the council has noticed the Chair's methods.
 pub const capacity = 7
 
+// How many times a member has been wronged since their first choice last passed.
+pub spec fn grudges(history: [Minutes], member: Member) -> Int {
+  claim 0 <= result <= history.count(minutes => minutes.has_wronged(member))
+
+  latest = history.last() else return 0
+  if latest.rankings[Int(member)].first() == latest.winner { return 0 }
+  grudges(history[..history.size - 1], member) + Int(latest.has_wronged(member))
+}
+
+pub spec fn all_grudges(history: [Minutes]) -> Int {
+  Member.all.sum(member => grudges(history, member))
+}
+
 pub fn stones_after(history: [Minutes]) -> List<Member> {
+  claim every member: Member {
+    result.count(owner => owner == member) == grudges(history, member)
+  }
+
+  claim result.size == all_grudges(history)
+
   // A Chair who has never been accused is under no suspicion.
   claim if every minutes in history { minutes.accusations().is_empty() } { result.is_empty() }
 
   var stones = List<Member>()
-  for minutes in history {
-    forgiving = forgivers(stones, minutes)
-    stones.retain(owner => not forgiving.has(owner))
-    for accusation in minutes.accusations() { stones.push(accusation.member) }
+  for session, minutes in history {
+    invariant every member: Member {
+      stones.count(owner => owner == member) == grudges(history[..session], member)
+    }
+
+    invariant if every earlier in history { earlier.accusations().is_empty() } { stones.is_empty() }
+
+    pass_the_jar(edit stones, minutes)
   }
 
+  proof each_stone_has_one_owner(stones)
   stones
+}
+
+// Those who got their way take their stones out, and each accuser puts one in.
+fn pass_the_jar(edit stones: List<Member>, minutes: Minutes) {
+  claim every member: Member {
+    stones.count(owner => owner == member)
+      == if minutes.first_choice(member) == minutes.winner {
+        0
+      } else {
+        (old stones).count(owner => owner == member) + Int(minutes.has_wronged(member))
+      }
+  }
+
+  claim stones.size <= (old stones).size + minutes.accusations().size
+
+  forgiving = forgivers(stones, minutes)
+  stones.retain(owner => not forgiving.has(owner))
+  prove every member: Member {
+    stones.count(owner => owner == member)
+      == if minutes.first_choice(member) == minutes.winner {
+        0
+      } else {
+        (old stones).count(owner => owner == member)
+      }
+  }
+
+  spec kept = stones
+  accusations = minutes.accusations()
+  for at, accusation in accusations {
+    invariant every member: Member {
+      stones.count(owner => owner == member)
+        == kept.count(owner => owner == member) + accusations[..at].count(it => it.member == member)
+    }
+
+    stones.push(accusation.member)
+  }
+}
+
+proof fn each_stone_has_one_owner(stones: [Member]) {
+  claim stones.size == Member.all.sum(member => stones.count(owner => owner == member))
+
+  if stones.size > 0 { each_stone_has_one_owner(stones[..stones.size - 1]) }
 }
 
 // A member whose first choice passes takes all of their stones back.
 pub fn forgivers(stones: [Member], minutes: Minutes) -> List<Member> {
+  claim every member: Member {
+    result.has(member)
+      == (stones.has(member) and minutes.rankings[Int(member)].first() == minutes.winner)
+  }
+
   Member.all.filter(member => stones.has(member) and minutes.first_choice(member) == minutes.winner)
 }

@@ -39,6 +39,13 @@ pub fn Minutes.first_choice(self, member: Member) -> Proposal? { @rankings[Int(m
 // How many members would rather have had this proposal than the winner.
 pub fn Minutes.backing(self, proposal: Proposal) -> Int { support(@rankings, proposal, @winner) }
 
+// Whether a member's first choice was available, and at least five ranked it above the winner.
+pub spec fn Minutes.has_wronged(self, member: Member) -> Bool {
+  @rankings[Int(member)].first() is some(favorite)
+    and (@agenda.order.has(favorite) or @agenda.drawer.has(favorite))
+    and @rankings.count(ranking => prefers(ranking, favorite, @winner)) >= 5
+}
+
 // A member accuses the Chair if their own first choice would have beaten the winner.
 pub fn Minutes.accusations(self) -> List<Accusation> {
   claim every accusation in result {
@@ -58,10 +65,32 @@ pub fn Minutes.accusations(self) -> List<Accusation> {
     }
   }
 
-  Member.all.filter_map(member => @accusation_by(member))
+  // Each member speaks once at most, and only for their own first choice.
+  claim every accusation in result { @first_choice(accusation.member) == accusation.preferred }
+  claim every member: Member {
+    result.count(accusation => accusation.member == member) == Int(@has_wronged(member))
+  }
+
+  var accusations = List<Accusation>()
+  for seat, speaker in Member.all {
+    invariant every member: Member {
+      accusations.count(accusation => accusation.member == member)
+        == Int(Int(member) < seat and @has_wronged(member))
+    }
+
+    invariant every member: Member {
+      if Int(member) < seat and @accusation_by(member) is some(made) { accusations.has(made) }
+    }
+
+    if @accusation_by(speaker) is some(accusation) { accusations.push(accusation) }
+  }
+
+  accusations
 }
 
 fn Minutes.accusation_by(self, member: Member) -> Accusation? {
+  claim (result is not none) == @has_wronged(member)
+
   preferred = try @first_choice(member)
   if not @agenda.available().has(preferred) or @backing(preferred) < majority { return none }
   Accusation { member, preferred }

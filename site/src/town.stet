@@ -20,6 +20,11 @@ pub spec fn has_passed(history: [Minutes], measure: Measure) -> Bool {
   any minutes in history { minutes.winner.includes(measure) }
 }
 
+// Whether some cause's final step has passed.
+pub spec fn is_settled(history: [Minutes]) -> Bool {
+  has_passed(history, :dome) or has_passed(history, :gardens) or has_passed(history, :exodus)
+}
+
 pub fn town_after(almanac: [Trouble], history: [Minutes]) -> Town {
   claim every measure: Measure { result.has(measure) == has_passed(history, measure) }
 
@@ -46,7 +51,16 @@ pub fn Town.defense_against(self, trouble: Trouble) -> Measure? {
   [trouble.comfort, trouble.step].first_where(measure => @has(measure))
 }
 
-pub fn Town.fate(self) -> Cause? { (try @works.first_where(work => work.is_final())).cause }
+pub fn Town.fate(self) -> Cause? {
+  claim match result {
+    some(:seal) => @has(:dome)
+    some(:farm) => @has(:gardens)
+    some(:move) => @has(:exodus)
+    none => not @has(:dome) and not @has(:gardens) and not @has(:exodus)
+  }
+
+  (try @works.first_where(work => work.is_final())).cause
+}
 
 pub fn Town.progress(self, cause: Cause) -> Int { cause.steps().count(step => @has(step)) }
 
