@@ -90,6 +90,11 @@ pub fn forecast(council: Council, sounded: [Member], agenda: Agenda) -> Minutes 
   hold_session(agenda, rankings_of(as_known(council, sounded), agenda))
 }
 
+// A term ends with a seventh stone, a final step or a sixth session.
+pub spec fn is_over(history: [Minutes]) -> Bool {
+  jar.all_grudges(history) >= 7 or is_settled(history) or history.size >= 6
+}
+
 pub fn Game.ending(self) -> Ending? {
   // Nobody is thrown out who was never accused.
   claim if result == Ending.noticed {
@@ -100,18 +105,43 @@ pub fn Game.ending(self) -> Ending? {
 
   // It takes seven stones to remove the Chair, and seven always do.
   claim (result == Ending.noticed) == (jar.all_grudges(@history) >= 7)
-  claim (result is none)
-    == (jar.all_grudges(@history) < 7 and @history.size < 6 and not is_settled(@history))
+  claim (result is not none) == is_over(@history)
 
   if jar.stones_after(@history).size >= jar.capacity { return :noticed }
   if @town().fate() is not none or @history.size == sessions { return :thanked }
   none
 }
 
+// Whether every one of the session's votes has been taken, so that the result is next.
+pub spec fn Game.awaits_declaration(self) -> Bool {
+  @stage is :voting(shown) and shown == @agenda.order.size - 1
+}
+
 // A move that doesn't suit the moment does nothing.
 pub fn Game.play(edit self, move: Move) {
   // Minutes are never rewritten, and new ones come from the members' rankings at that moment.
   claim @history == old @history or @history == old @history + [(old self).outcome()]
+
+  // A declared result always reaches the minutes, and no other move adds to them.
+  claim @history.size
+    == (old @history).size + Int(move is :proceed and (old self).awaits_declaration())
+
+  // No vote is skipped, and another session opens just when the term hasn't ended.
+  claim if move is :proceed {
+    match old @stage {
+      :planning => @stage is :voting(1)
+      :voting(_) if (old self).awaits_declaration() => @stage is :aftermath
+      :voting(shown) => @stage is :voting(next) and next == shown + 1
+      :aftermath => @stage == if is_over(@history) { Stage.farewell } else { Stage.planning }
+      :farewell => @stage is :farewell
+    }
+  } else {
+    @stage == old @stage
+  }
+
+  // The paper is fixed once the vote is called, and the town's luck and the Chair's aim always are.
+  claim @stage is :planning or @agenda == old @agenda
+  claim @seed == old @seed and @aim == old @aim
 
   match move {
     :arrange(change) => if @stage is :planning { @agenda.apply(change) }
