@@ -1,4 +1,5 @@
 // Chairs who play by themselves.
+import random
 import ./agenda { Agenda, Change }
 import ./game { Game, forecast }
 import ./jar
@@ -26,6 +27,23 @@ pub fn bully(edit game: Game) {
   for proposal in copy game.agenda.order { game.play(:arrange(:split(proposal))) }
   for proposal in copy game.agenda.order {
     if not serves(proposal, game.aim) { game.play(:arrange(:shelve(proposal))) }
+  }
+}
+
+// Makes ten changes at random, of which some aren't allowed.
+pub fn meddle(edit game: Game) {
+  var rng = random.stream(game.seed, 100 + game.session())
+  for _ in 0..10 {
+    available = game.agenda.available()
+    docket = available.flat_map(proposal => proposal.measures())
+    proposal = available[rng.below(available.size)]
+    game.play(:arrange(match rng.below(5) {
+      0 => :shelve(proposal)
+      1 => :restore(proposal)
+      2 => :split(proposal)
+      3 => :bundle(docket[rng.below(4)], docket[rng.below(4)])
+      else => :reorder(proposal, rng.below(5))
+    }))
   }
 }
 

@@ -1,5 +1,4 @@
-import random
-import ./chairs { bully, played, scheme }
+import ./chairs { bully, meddle, played, scheme }
 import ./measures { Measure, Proposal }
 import ./opinions { Mind }
 
@@ -42,23 +41,6 @@ test "nothing can be rearranged once the gavel has fallen" (change: Change, memb
   }
 
   expect game == before
-}
-
-// Makes ten changes at random, of which some aren't allowed.
-fn meddle(edit game: Game) {
-  var rng = random.stream(game.seed, 100 + game.session())
-  for _ in 0..10 {
-    available = game.agenda.available()
-    docket = available.flat_map(proposal => proposal.measures())
-    proposal = available[rng.below(available.size)]
-    game.play(:arrange(match rng.below(5) {
-      0 => :shelve(proposal)
-      1 => :restore(proposal)
-      2 => :split(proposal)
-      3 => :bundle(docket[rng.below(4)], docket[rng.below(4)])
-      else => :reorder(proposal, rng.below(5))
-    }))
-  }
 }
 
 // This goes from what things are worth to each member, and uses none of the voting code.

@@ -1,0 +1,25 @@
+import test_tabs { css, open_tab }
+import ./chairs { meddle }
+
+// The first release wrote these. Whatever is asked of a save later, they have to go on opening.
+const old_voting: Str = embed "saves/voting.json"
+const old_removed: Str = embed "saves/removed.json"
+
+test "games that the first release saved still open" with test_tabs {
+  tab = open_tab("/")
+  tab.store(:local, "term", old_voting)
+  tab.reload()
+  expect tab.texts(css(".lobby .label")) == ["Do Nothing", "Rock Nets + Infirmary"]
+  tab.store(:local, "term", old_removed)
+  tab.reload()
+  expect tab.is_visible("On the Removal of the Chair")
+}
+
+test "an honest game reads back at every stage" (seed: u32, aim: Cause) {
+  var game = Game(seed, aim)
+  while game.stage != :farewell {
+    if game.stage is :planning { meddle(edit game) }
+    game.play(:proceed)
+    expect json.try_decode<Saved>(json.encode(Saved { game })) == Saved { game }
+  }
+}
