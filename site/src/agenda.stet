@@ -7,6 +7,10 @@ import ./measures { Measure, Proposal, bundle_of }
 pub type Agenda { pub readonly order: List<Proposal>, pub readonly drawer: List<Proposal> }
   // There's always something to vote on, and the council can always refuse it.
   claim @order.size >= 2 and @order.has(:nothing)
+  claim @order.count(proposal => proposal is :nothing) == 1 and not @drawer.has(:nothing)
+  // No vote can pass a final step along with something else.
+  claim every proposal in @order { not proposal.hides_final() }
+  claim every proposal in @drawer { not proposal.hides_final() }
 
 pub type Change =
   | reorder(proposal: Proposal, position: Size)
@@ -25,6 +29,14 @@ pub fn Agenda.new(docket: [Measure]) -> Agenda {
 
 // Everything that the council could have chosen. Hiding a proposal in the drawer doesn't remove it.
 pub fn Agenda.available(self) -> List<Proposal> { @order + @drawer }
+
+// Whether a ranking has just the proposals that are available.
+pub fn Agenda.is_ranked_by(self, ranking: [Proposal]) -> Bool {
+  ranking.size == @order.size + @drawer.size
+    and ranking.all(proposal => @order.has(proposal) or @drawer.has(proposal))
+    and @order.all(proposal => ranking.has(proposal))
+    and @drawer.all(proposal => ranking.has(proposal))
+}
 
 // How many times a measure appears, on the paper or in the drawer.
 pub spec fn Agenda.mentions(self, measure: Measure) -> Int {

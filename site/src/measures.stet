@@ -56,6 +56,11 @@ pub fn Proposal.includes(self, measure: Measure) -> Bool {
   }
 }
 
+// Whether this is a bundle with a final step in it.
+pub fn Proposal.hides_final(self) -> Bool {
+  self is :bundle(first, second) and (first.is_final() or second.is_final())
+}
+
 pub fn Proposal.title(self) -> Text {
   if self is :nothing { return "Do Nothing" }
   @measures().map(measure => measure.title).join(" + ")

@@ -14,6 +14,8 @@ pub type Minutes {
   pub readonly divisions: List<Division>,
   pub readonly winner: Proposal,
 }
+  // Each member ranks all that was available, and nothing else.
+  claim every ranking in @rankings { @agenda.is_ranked_by(ranking) }
   // There's a vote on each proposal in the Chair's order, cast from the members' rankings.
   claim @divisions.size == @agenda.order.size - 1
   claim every i, division in @divisions {
@@ -23,8 +25,10 @@ pub type Minutes {
   claim @divisions[0].holder == @agenda.order[0]
   claim every i in 1..@divisions.size { @divisions[i].holder == @divisions[i - 1].winner() }
   claim @winner == @divisions[@divisions.size - 1].winner()
+  claim @agenda.order.has(@winner)
 
 pub fn hold_session(agenda: Agenda, rankings: Rankings) -> Minutes {
+  proved require every ranking in rankings { agenda.is_ranked_by(ranking) }
   claim result.agenda == agenda and result.rankings == rankings
 
   // Nothing passes that wasn't put to the council.

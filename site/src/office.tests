@@ -23,3 +23,21 @@ test "an honest game reads back at every stage" (seed: u32, aim: Cause) {
     expect json.try_decode<Saved>(json.encode(Saved { game })) == Saved { game }
   }
 }
+
+// Whether a good save can still be read once some of its text has been replaced.
+fn opens_with(save: Str, honest: Str, forged: Str) -> Bool {
+  expect save.contains(honest) and json.try_decode<Saved>(save) is not none
+  json.try_decode<Saved>(save.replace(honest, forged)) is not none
+}
+
+test "a save is refused if it bundles a final step, or lists Do Nothing twice" {
+  expect not opens_with(old_voting, `["nets","clinic"]`, `["dome","clinic"]`)
+  expect not opens_with(old_voting, `{"bundle"`, `"nothing",{"bundle"`)
+  expect not opens_with(old_voting, `[{"single":"bridge"}]`, `[{"single":"bridge"},"nothing"]`)
+}
+
+// The votes would all be the same, but Cleo's accusation would vanish.
+test "a save is refused if a ranking has a proposal that wasn't available" {
+  ranking = `{"single":"beds"},{"single":"cistern"},{"single":"survey"},"nothing",{"single":"nets"}`
+  expect not opens_with(old_voting, ranking, `{"single":"owls"},` + ranking)
+}
