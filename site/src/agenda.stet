@@ -21,6 +21,9 @@ pub type Change =
 
 pub fn Agenda.new(docket: [Measure]) -> Agenda {
   require not docket.is_empty()
+  claim every measure: Measure {
+    result.mentions(measure) == docket.count(it => it == measure)
+  }
 
   var order = docket.map(measure => Proposal.single(measure))
   order.insert(0, :nothing)

@@ -32,6 +32,11 @@ pub table Measure | title: Str    | cause: Cause? | pitch: Str {
 
 pub fn Cause.steps(self) -> List<Measure> { Measure.all.filter(measure => measure.cause == self) }
 
+// Whether this is an earlier step of the same cause.
+pub fn Measure.precedes(self, later: Measure) -> Bool {
+  @cause is not none and @cause == later.cause and Int(self) < Int(later)
+}
+
 // A cause's last step settles the town's fate, and ends the game.
 pub fn Measure.is_final(self) -> Bool { self is :dome | :gardens | :exodus }
 
