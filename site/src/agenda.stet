@@ -33,10 +33,14 @@ pub fn Agenda.new(docket: [Measure]) -> Agenda {
 // Everything that the council could have chosen. Hiding a proposal in the drawer doesn't remove it.
 pub fn Agenda.available(self) -> List<Proposal> { @order + @drawer }
 
+pub fn Agenda.offers(self, proposal: Proposal) -> Bool {
+  @order.has(proposal) or @drawer.has(proposal)
+}
+
 // Whether a ranking has just the proposals that are available.
 pub fn Agenda.is_ranked_by(self, ranking: [Proposal]) -> Bool {
   ranking.size == @order.size + @drawer.size
-    and ranking.all(proposal => @order.has(proposal) or @drawer.has(proposal))
+    and ranking.all(proposal => @offers(proposal))
     and @order.all(proposal => ranking.has(proposal))
     and @drawer.all(proposal => ranking.has(proposal))
 }
@@ -47,7 +51,18 @@ pub spec fn Agenda.mentions(self, measure: Measure) -> Int {
     + @drawer.sum(proposal => times_in(proposal, measure))
 }
 
-spec fn times_in(proposal: Proposal, measure: Measure) -> Int {
+// Whether the agenda has each measure as often as the docket does.
+pub fn Agenda.covers(self, docket: [Measure]) -> Bool {
+  claim result == every measure: Measure { @mentions(measure) == docket.count(it => it == measure) }
+
+  Measure.all.all(
+    measure => docket.count(it => it == measure)
+      == @order.sum(proposal => times_in(proposal, measure))
+        + @drawer.sum(proposal => times_in(proposal, measure))
+  )
+}
+
+fn times_in(proposal: Proposal, measure: Measure) -> Int {
   match proposal {
     :bundle(a, b) if a == measure and b == measure => 2
     else => if proposal.includes(measure) { 1 } else { 0 }

@@ -4,12 +4,11 @@ import ./agenda { Agenda, Change }
 import ./jar
 import ./measures { Cause, Measure }
 import ./members { Member }
-import ./minutes { Minutes, hold_session }
+import ./minutes { Minutes, hold_session, sessions }
 import ./opinions { Council, Mind, as_known, council_for, rankings_of }
-import ./town { Town, has_passed, is_settled, town_after }
+import ./town { Town, has_passed, is_settled, town_after, works_after }
 import ./troubles { Trouble, almanac }
 
-pub const sessions = 6
 pub const soundings = 3
 
 // `shown` is how many of the session's votes the player has seen.
@@ -31,6 +30,50 @@ pub type Game {
     :voting(shown) => @history.size < sessions and 1 <= shown < @agenda.order.size
     :aftermath | :farewell => @history.size > 0
   }
+  // Every session, past or present, was in order. A save is checked for this as it's read.
+  claim every session, minutes in @history {
+    is_in_order(@seed, @history[..session], minutes.agenda)
+  }
+  claim match @stage {
+    :planning | :voting(_) => is_in_order(@seed, @history, @agenda)
+    :aftermath | :farewell => @agenda == @history[@history.size - 1].agenda
+  }
+  claim if @stage is :farewell { ending_after(@history) is not none }
+
+// Whether the term is still running, and the agenda has just the business that's due, once each.
+pub spec fn is_lawful(earlier: [Minutes], coming: Trouble, agenda: Agenda) -> Bool {
+  not is_over(earlier) and every measure: Measure {
+    agenda.mentions(measure) == Int(is_due_after(earlier, measure, coming))
+  }
+}
+
+fn is_in_order(seed: Int, earlier: [Minutes], agenda: Agenda) -> Bool {
+  claim result == (earlier.size < 6 and is_lawful(earlier, almanac(seed)[earlier.size], agenda))
+  claim never panics
+  claim terminates
+
+  earlier.size < sessions
+    and ending_after(earlier) is none
+    and agenda.covers(docket_after(seed, earlier))
+}
+
+fn docket_after(seed: Int, history: [Minutes]) -> List<Measure> {
+  require history.size < sessions
+  claim every measure: Measure {
+    result.count(it => it == measure)
+      == Int(is_due_after(history, measure, almanac(seed)[history.size]))
+  }
+
+  Town { works: works_after(history) }.docket(almanac(seed)[history.size])
+}
+
+pub spec fn is_due_after(history: [Minutes], measure: Measure, coming: Trouble) -> Bool {
+  not has_passed(history, measure)
+    and (measure.cause is not none or measure == coming.comfort)
+    and every step in Measure.all {
+      if step.precedes(measure) { has_passed(history, step) }
+    }
+}
 
 pub fn Game.new(seed: Int, aim: Cause) -> Game {
   Game { seed, aim, agenda: clerks_draft(seed, []) }
@@ -38,9 +81,10 @@ pub fn Game.new(seed: Int, aim: Cause) -> Game {
 
 // The agenda that the Chair is handed. In every other session, two measures arrive bundled.
 fn clerks_draft(seed: Int, history: [Minutes]) -> Agenda {
-  troubles = almanac(seed)
-  coming = troubles[history.size]
-  docket = town_after(troubles, history).docket(coming)
+  claim is_over(history) or is_lawful(history, almanac(seed)[history.size], result)
+
+  coming = almanac(seed)[history.size]
+  docket = docket_after(seed, history)
   var agenda = Agenda(docket)
   if history.size % 2 == 1 {
     agenda.apply(:bundle(docket[Int(coming) % Cause.all.size], coming.comfort))
@@ -107,8 +151,17 @@ pub fn Game.ending(self) -> Ending? {
   claim (result == Ending.noticed) == (jar.all_grudges(@history) >= 7)
   claim (result is not none) == is_over(@history)
 
-  if jar.stones_after(@history).size >= jar.capacity { return :noticed }
-  if @town().fate() is not none or @history.size == sessions { return :thanked }
+  ending_after(@history)
+}
+
+fn ending_after(history: [Minutes]) -> Ending? {
+  require history.size <= sessions
+  claim (result == Ending.noticed) == (jar.all_grudges(history) >= 7)
+  claim (result is not none) == is_over(history)
+
+  if jar.stones_after(history).size >= jar.capacity { return :noticed }
+  town = Town { works: works_after(history) }
+  if town.fate() is not none or history.size == sessions { return :thanked }
   none
 }
 

@@ -1,10 +1,11 @@
 // How things stand: each cause's progress, the town's size and the jar of stones.
 import icons { Icon }
-import ./game { Game, sessions }
+import ./game { Game }
 import ./jar
 import ./labels { CauseIcon }
 import ./measures { Cause }
 import ./members { Member }
+import ./minutes { sessions }
 import ./news
 import ./prose { listed }
 import ./town { Town, houses }

@@ -1,5 +1,6 @@
-import ./game { sessions, soundings }
+import ./game { soundings }
 import ./jar
+import ./minutes { sessions }
 
 pub view Handbook() {
   <dl>

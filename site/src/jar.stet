@@ -1,6 +1,6 @@
 // Suspicion is kept in a jar on the council's table. Each black stone belongs to an accuser.
-import ./members { Member }
-import ./minutes { Minutes }
+import ./members { Member, seats }
+import ./minutes { Minutes, sessions }
 
 // With this many stones in the jar, the council has noticed the Chair's methods.
 pub const capacity = 7
@@ -19,6 +19,7 @@ pub spec fn all_grudges(history: [Minutes]) -> Int {
 }
 
 pub fn stones_after(history: [Minutes]) -> List<Member> {
+  require history.size <= sessions
   claim every member: Member {
     result.count(owner => owner == member) == grudges(history, member)
   }
@@ -30,6 +31,7 @@ pub fn stones_after(history: [Minutes]) -> List<Member> {
 
   var stones = List<Member>()
   for session, minutes in history {
+    invariant stones.size <= seats * session
     invariant every member: Member {
       stones.count(owner => owner == member) == grudges(history[..session], member)
     }
@@ -45,6 +47,7 @@ pub fn stones_after(history: [Minutes]) -> List<Member> {
 
 // Those who got their way take their stones out, and each accuser puts one in.
 fn pass_the_jar(edit stones: List<Member>, minutes: Minutes) {
+  require stones.size <= seats * sessions
   claim every member: Member {
     stones.count(owner => owner == member)
       == if minutes.first_choice(member) == minutes.winner {
@@ -70,6 +73,7 @@ fn pass_the_jar(edit stones: List<Member>, minutes: Minutes) {
   spec kept = stones
   accusations = minutes.accusations()
   for at, accusation in accusations {
+    invariant stones.size == kept.size + at
     invariant every member: Member {
       stones.count(owner => owner == member)
         == kept.count(owner => owner == member) + accusations[..at].count(it => it.member == member)

@@ -5,6 +5,9 @@ import ./measures { Proposal }
 import ./members { Member, majority }
 import ./voting { Division, Rankings, prefers, support, vote_in_order }
 
+// The most sessions that a term can have.
+pub const sessions = 6
+
 // A member says that the council would rather have had `preferred`.
 pub data Accusation { key member: Member, preferred: Proposal }
 
@@ -70,6 +73,7 @@ pub fn Minutes.accusations(self) -> List<Accusation> {
   }
 
   // Each member speaks once at most, and only for their own first choice.
+  claim result.size <= 9
   claim every accusation in result { @first_choice(accusation.member) == accusation.preferred }
   claim every member: Member {
     result.count(accusation => accusation.member == member) == Int(@has_wronged(member))
@@ -77,6 +81,7 @@ pub fn Minutes.accusations(self) -> List<Accusation> {
 
   var accusations = List<Accusation>()
   for seat, speaker in Member.all {
+    invariant accusations.size <= seat
     invariant every member: Member {
       accusations.count(accusation => accusation.member == member)
         == Int(Int(member) < seat and @has_wronged(member))
@@ -96,7 +101,7 @@ fn Minutes.accusation_by(self, member: Member) -> Accusation? {
   claim (result is not none) == @has_wronged(member)
 
   preferred = try @first_choice(member)
-  if not @agenda.available().has(preferred) or @backing(preferred) < majority { return none }
+  if not @agenda.offers(preferred) or @backing(preferred) < majority { return none }
   Accusation { member, preferred }
 }
 

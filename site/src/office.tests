@@ -1,5 +1,7 @@
 import test_tabs { css, open_tab }
-import ./chairs { meddle }
+import ./agenda { Agenda }
+import ./chairs { bully, meddle, played }
+import ./troubles { almanac }
 
 // The first release wrote these. Whatever is asked of a save later, they have to go on opening.
 const old_voting: Str = embed "saves/voting.json"
@@ -40,4 +42,53 @@ test "a save is refused if it bundles a final step, or lists Do Nothing twice" {
 test "a save is refused if a ranking has a proposal that wasn't available" {
   ranking = `{"single":"beds"},{"single":"cistern"},{"single":"survey"},"nothing",{"single":"nets"}`
   expect not opens_with(old_voting, ranking, `{"single":"owls"},` + ranking)
+}
+
+fn save_of(game: Game) -> Text { json.encode(Saved { game }) }
+
+test "a save with the New Town on its first paper leads to the first screen" with test_tabs {
+  tab = open_tab("/")
+  for (step, aims) in [("survey", 0), ("exodus", 3)] {
+    tab.store(:local, "term", save_of(Game(1, :move)).replace("survey", step))
+    tab.reload()
+    expect tab.count(css(".aim")) == aims
+  }
+}
+
+test "a save is refused unless its paper has just the business that's due" {
+  bridge = `{"single":"bridge"}`
+  expect not opens_with(old_voting, bridge, `{"single":"survey"}`)  // That has been built.
+  expect not opens_with(old_voting, bridge, `{"single":"tramway"}`)
+  expect not opens_with(old_voting, bridge, "")
+  expect not opens_with(old_voting, bridge, "{bridge},{bridge}")
+  expect not opens_with(old_voting, "clinic", "tavern")
+  expect opens_with(
+    old_voting,
+    `{"bundle":["nets","clinic"]}`,
+    `{"single":"nets"},{"single":"clinic"}`,
+  )
+}
+
+test "a save is refused if an earlier session had business that wasn't due" {
+  expect not opens_with(old_voting, "cistern", "owls")
+}
+
+test "a save can't end a term early" {
+  var game = Game(1, :seal)
+  while game.stage != :aftermath { game.play(:proceed) }
+  expect not opens_with(save_of(game), "aftermath", "farewell")
+}
+
+test "a save can't open a session after a removal, or after a final step" {
+  removed = played(1, :seal, (edit game) => bully(edit game))
+  settled = List
+      .filled_by(50, seed => played(seed, :seal, (edit _) => {}))
+      .first_where(game => game.ending() is some(:thanked) and game.history.size < 6)
+    else panic("an idle council often finishes a cause early")
+  for game in [removed, settled] {
+    next = Agenda(game.town().docket(almanac(game.seed)[game.history.size]))
+    ended = `"stage":"farewell","agenda":` + json.encode(game.agenda)
+    expect not opens_with(save_of(game), ended, `"stage":"planning","agenda":` + json.encode(next))
+    expect opens_with(save_of(game), "farewell", "aftermath")
+  }
 }

@@ -41,6 +41,7 @@ pub fn Mind.worth(self, proposal: Proposal) -> Int {
 pub fn Mind.rank(self, proposals: [Proposal]) -> Ranking {
   claim is_permutation(result, proposals)
   claim every i in 1..result.size { @worth(result[i - 1]) >= @worth(result[i]) }
+  claim every proposal: Proposal { result.has(proposal) == proposals.has(proposal) }
 
   proposals.sorted_by(proposal => (-@worth(proposal), proposal.number()))
 }
@@ -51,6 +52,9 @@ pub fn Mind.banner(self) -> Cause {
 }
 
 pub fn rankings_of(council: Council, agenda: Agenda) -> Rankings {
+  claim every ranking in result { agenda.is_ranked_by(ranking) }
+  claim every seat, mind in council { result[seat] == mind.rank(agenda.available()) }
+
   available = agenda.available()
   council.map(mind => mind.rank(available))
 }

@@ -1,8 +1,9 @@
 import icons { Icon }
 import widgets/dialog
-import ./game { Game, sessions }
+import ./game { Game }
 import ./handbook { Handbook }
 import ./minute_book { MinuteBook }
+import ./minutes { sessions }
 import ./office
 
 type Reading = handbook | minutes

@@ -26,6 +26,10 @@ pub table dreaded_by(trouble: Trouble) -> [Member; 3] {
 
 // The order that the troubles come in, one for each session.
 pub fn almanac(seed: Int) -> List<Trouble> {
+  claim is_permutation(result, Trouble.all)
+  claim never panics
+  claim terminates
+
   var troubles = Trouble.all.list()
   var rng = random.new(seed)
   rng.shuffle(edit troubles)
