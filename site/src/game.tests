@@ -70,3 +70,49 @@ test "a whole game agrees with a plain model of the council" (seed: u32, aim: Ca
 
   expect game.town().works == built and Set.of(built).size == built.size
 }
+
+// Each session of a meddler's game as it was opened, but with the clerk's bundle split.
+fn openings(seed: Int) -> List<Game> {
+  var opened = List<Game>()
+  _ = played(seed, :seal, (edit game) => {
+    for proposal in copy game.agenda.order { game.play(:arrange(:split(proposal))) }
+    opened.push(game)
+    meddle(edit game)
+  })
+
+  opened
+}
+
+fn winner_after(take game: Game, changes: [Change]) -> Proposal {
+  for change in changes { game.play(:arrange(change)) }
+  game.outcome().winner
+}
+
+fn order_matters(game: Game) -> Bool {
+  winner = game.outcome().winner
+  winner_after(game, [:reorder(winner, 0)]) != winner
+}
+
+test "in every session, another agenda gives another winner" (seed: u32) {
+  for game in openings(seed) {
+    winner = game.outcome().winner
+    expect order_matters(game) or winner_after(game, [:shelve(winner)]) != winner
+  }
+}
+
+test "order alone changes the winner, unless one proposal beats all the others" (seed: u32) {
+  for game in openings(seed) {
+    (council, paper) = (game.council(), game.agenda.order)
+    is_firm = paper.any(a => paper.all(b => a == b or council.count(mind => wants(mind, a, b)) > 4))
+    expect order_matters(game) == not is_firm
+  }
+}
+
+test "order alone matters in over nine sessions in ten, and in four in five late in a term" {
+  opened = List.filled_by(300, seed => openings(seed)).flat_map(games => games)
+  expect opened.count(order_matters) * 10 > opened.size * 9
+  for session in 1..=6 {
+    these = opened.filter(game => game.session() == session)
+    expect these.size >= 30 and these.count(order_matters) * 5 >= these.size * 4
+  }
+}

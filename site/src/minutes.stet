@@ -3,7 +3,7 @@ import json { Json }
 import ./agenda { Agenda }
 import ./measures { Proposal }
 import ./members { Member, majority }
-import ./voting { Division, Rankings, prefers, support, vote_in_order }
+import ./voting { Division, Rankings, prefers, support, tally_is_support, vote_in_order }
 
 // The most sessions that a term can have.
 pub const sessions = 6
@@ -39,6 +39,32 @@ pub fn hold_session(agenda: Agenda, rankings: Rankings) -> Minutes {
 
   divisions = vote_in_order(rankings, agenda.order)
   Minutes { agenda, rankings, winner: divisions[divisions.size - 1].winner(), divisions }
+}
+
+// The Chair can sink any proposal that a majority would trade for another, by calling it first.
+pub proof fn a_beatable_opener_loses(minutes: Minutes, rival: Size) {
+  require 1 <= rival < minutes.agenda.order.size
+  require every i in 1..minutes.agenda.order.size {
+    minutes.agenda.order[i] != minutes.agenda.order[0]
+  }
+
+  require support(minutes.rankings, minutes.agenda.order[rival], minutes.agenda.order[0]) >= 5
+  claim minutes.winner != minutes.agenda.order[0]
+
+  tally_is_support(minutes.divisions[rival - 1], minutes.rankings)
+  stays_out(minutes, rival - 1, minutes.divisions.size - 1)
+}
+
+proof fn stays_out(minutes: Minutes, lost: Int, round: Int) {
+  require 0 <= lost <= round < minutes.divisions.size
+  require every i in 1..minutes.agenda.order.size {
+    minutes.agenda.order[i] != minutes.agenda.order[0]
+  }
+
+  require minutes.divisions[lost].winner() != minutes.agenda.order[0]
+  claim minutes.divisions[round].winner() != minutes.agenda.order[0]
+
+  if round > lost { stays_out(minutes, lost, round - 1) }
 }
 
 pub fn Minutes.first_choice(self, member: Member) -> Proposal? { @rankings[Int(member)].first() }

@@ -41,6 +41,10 @@ pub fn Mind.worth(self, proposal: Proposal) -> Int {
 pub fn Mind.rank(self, proposals: [Proposal]) -> Ranking {
   claim is_permutation(result, proposals)
   claim every i in 1..result.size { @worth(result[i - 1]) >= @worth(result[i]) }
+  claim every i in 1..result.size {
+    if @worth(result[i - 1]) == @worth(result[i]) { result[i - 1].number() <= result[i].number() }
+  }
+
   claim every proposal: Proposal { result.has(proposal) == proposals.has(proposal) }
 
   proposals.sorted_by(proposal => (-@worth(proposal), proposal.number()))
