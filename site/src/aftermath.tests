@@ -47,3 +47,22 @@ test "each edition has its own session's news" {
   expect tab.is_visible("And Then: The Dust Cough") and tab.has_text(css(".report"), "The Gabbros")
   expect tab.count(css(".gazette .alarm")) == 0 and tab.is_visible("Nobody cries foul.")
 }
+
+test "the newspaper gives the tally of the last vote, after two that went 5–4" {
+  tab = first_session()
+  tab.click("Shelve Cistern")
+  vote_through(tab)
+  expect tab.texts(css(".gazette h2")) == ["Carried 6–3: Survey"]
+}
+
+test "each accusation gives the size of its own majority" {
+  tab = first_session()
+  for title in ["Soil Beds", "Survey", "Cistern"] { tab.click("Shelve {title}") }
+  vote_through(tab)
+  expect tab.texts(css(".accusation")) == [
+    "Esme “This vote’s been cooked! We had the numbers for the Cistern.” 5 of 9 preferred it.",
+    "Fitz “O treachery! O paperwork! Alas for the Survey!” 6 of 9 preferred it.",
+    "Gwen “You led us the long way round the Survey.” 6 of 9 preferred it.",
+    "Hob “We’ve been steered. Most of us were for the Survey.” 6 of 9 preferred it.",
+  ]
+}
