@@ -54,3 +54,22 @@ test "a bully's drawer is searched" {
   expect tab.has_text(css(".speech"), "In 2 sessions,")
     and tab.has_text(css(".speech"), "found 6 proposals")
 }
+
+test "a Chair who is removed by the vote that finishes their aim gets no thanks" {
+  tab = resume(played(7, :seal, (edit game) => bully(edit game)))
+  expect works_in(tab).has(:dome)
+  expect tab.texts(css(".legacy :is(.eyebrow, h2)")) == ["They noticed", "The Means and the End"]
+  expect tab.is_visible("On the Removal of the Chair")
+    and tab.has_text(css(".speech"), "The sky is shut out")
+  expect tab.count(css("[data-expression=angry]")) == 9
+}
+
+test "a Chair who gets their aim unnoticed, and loses nobody, is The Invisible Hand" {
+  tab = resume(played(373, :move, (edit _) => {}))
+  expect works_in(tab).has(:exodus) and tab.count(css(".scar")) == 0
+  expect tab.texts(css(".legacy :is(.eyebrow, h2)"))
+    == ["You retire with honor", "The Invisible Hand"]
+  expect tab.has_text(css(".speech"), "We live down the tunnel")
+    and tab.has_text(css(".speech"), "not one household gave up")
+  expect tab.count(css("[data-expression=pleased]")) == 9
+}

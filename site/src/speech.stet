@@ -1,8 +1,9 @@
 // The council's last word, which is written from the minutes.
 import ./game { Ending, Game }
+import ./jar
 import ./measures { Cause }
 import ./prose { works_named }
-import ./town { Town, houses }
+import ./town { Town, houses, is_settled }
 
 // How history remembers the Chair.
 pub table Legacy | title: Str              | aside: Str {
@@ -15,6 +16,14 @@ pub table Legacy | title: Str              | aside: Str {
 }
 
 pub fn legacy_of(game: Game) -> Legacy {
+  // Each title is true to whether the Chair was removed, and to whether their aim was finished.
+  claim (result is :pyrrhic | :disgraced) == (jar.all_grudges(game.history) >= 7)
+  claim (result is :flawless | :masterful | :pyrrhic) == (game.town().fate() == game.aim)
+  claim if result is :outplayed | :unfinished { (result is :outplayed) == is_settled(game.history) }
+  claim if result is :flawless | :masterful {
+    (result is :flawless) == every season in game.town().seasons { season.saved_by is not none }
+  }
+
   town = game.town()
   has_won = town.fate() == game.aim
   if game.ending() == Ending.noticed {

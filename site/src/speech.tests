@@ -12,4 +12,9 @@ test "the last speech names every work that passed, and no other" (seed: u16, ai
 
 expect fate_of(Town { works: [:beds, :dome] }).contains("the crops grow on")
 expect not fate_of(Town { works: [:dome] }).contains("crops")
+
+expect fate_of(Town { works: [:nets, :gardens] })
+  .starts_with("The roof stays open, and the masons’")
+
+expect fate_of(Town { works: [:gardens] }) == "The roof stays open, and some of us have freckles."
 expect achievements(Town {}) == "We built nothing, after full debate."
