@@ -1,0 +1,148 @@
+// Whole terms are played on the page, and each screen is compared with a plain model. The model
+// starts from what things are worth to the members, and uses no code for votes, the jar or the
+// town.
+import json
+import test_tabs { BrowserTab, css }
+import ./chairs { meddle, scheme }
+import ./measures { Cause, Measure, Proposal }
+import ./members { Member }
+import ./news
+import ./office { Saved }
+import ./opinions { Council, Mind }
+import ./prose { names_of }
+import ./town { Season }
+import ./troubles { Trouble, almanac }
+import ./visits { order_in, proceed, resume, works_in }
+import ./voices
+
+with test_tabs
+
+data Model { built: List<Measure> = [], seasons: List<Season> = [], stones: [Int; 9] = [0; 9] }
+
+fn Model.is_settled(self) -> Bool { @built.any(work => work is :dome | :gardens | :exodus) }
+fn Model.losses(self) -> Int { @seasons.count(season => season.saved_by is none) }
+
+fn wants(mind: Mind, a: Proposal, b: Proposal) -> Bool {
+  mind.worth(a) > mind.worth(b) or (mind.worth(a) == mind.worth(b) and a.number() < b.number())
+}
+
+fn backers(council: Council, a: Proposal, b: Proposal) -> List<Member> {
+  council.filter(mind => wants(mind, a, b)).map(mind => mind.member)
+}
+
+test "every screen of a term agrees with a plain model" {
+  set_time_limit(6m)
+  seed = each(0..12)
+  var game = Game(seed, Cause.all[seed % 3]), model = Model {}
+  tab = resume(game)
+  for index, trouble in almanac(seed) {
+    if seed % 2 == 0 { meddle(edit game) } else { scheme(edit game) }
+    tab.store(:local, "term", json.encode(Saved { game }))
+    expect order_in(tab) == game.agenda.order.map(proposal => proposal.title())
+    check_gauges(tab, model)
+    check_picture(tab, model)
+    winner = take_votes(tab, game.council(), game.agenda.order)
+    hear_reactions(tab, game.council(), game.agenda.available(), winner, edit model)
+    read_news(tab, winner, trouble, edit model)
+    check_gauges(tab, model)
+    check_picture(tab, model)
+    if model.stones.sum() >= 7 or model.is_settled() or index == 5 { break }
+    proceed(tab, "Open session {index + 2}")
+    while game.session() == index + 1 { game.play(:proceed) }
+  }
+
+  proceed(tab, "Face the council")
+  check_picture(tab, model)
+  expect tab.is_visible("On the Removal of the Chair") == (model.stones.sum() >= 7)
+  speech = tab.texts(css(".speech")).join("")
+  expect Measure.all.all(work => speech.contains(work.title) == model.built.has(work))
+}
+
+// Clicks through a session's votes, and returns the winner.
+fn take_votes(tab: BrowserTab, council: Council, order: [Proposal]) -> Proposal {
+  var holder = order[0], margin = "", record = List<Text>(), book = List<Text>()
+  for round, challenger in order[1..] {
+    proceed(tab, if round == 0 { "Call the vote" } else { "Next vote" })
+    (noes, ayes) = (backers(council, holder, challenger), backers(council, challenger, holder))
+    record.push("{noes.size} {holder.title()} {names_of(noes)}".trim())
+    record.push("{ayes.size} {challenger.title()} {names_of(ayes)}".trim())
+    book.push("{holder.title()} {noes.size}–{ayes.size} {challenger.title()}")
+    expect tab.texts(css(".count")) == record
+    expect tab.texts(css(".lobby strong")) == ["{noes.size}", "{ayes.size}"]
+    expect tab.texts(css(".lobby .label")) == [holder.title(), challenger.title()]
+    if ayes.size > noes.size { holder = challenger }
+    victors = if ayes.size > noes.size { ayes } else { noes }
+    expect tab.texts(css(".lobby.won .label")) == [holder.title()]
+    expect tab.texts(css(".voter.won")) == victors.map(member => Text(member.title))
+    margin = "{victors.size}–{9 - victors.size}"
+  }
+
+  proceed(tab, "Declare the result")
+  expect tab.texts(css(".gazette h2")) == ["Carried {margin}: {holder.title()}"]
+  tab.click("Minutes")
+  expect tab.texts(css(".entry ol li")) == book
+  expect tab.texts(css(".resolved")) == ["Resolved: {holder.title()}"]
+  tab.click("Close")
+  holder
+}
+
+fn hear_reactions(
+  tab: BrowserTab,
+  council: Council,
+  available: [Proposal],
+  winner: Proposal,
+  edit model: Model,
+) {
+  var protests = List<Text>(), accusers = List<Member>(), forgivers = List<Member>()
+  for seat, mind in council {
+    favorite = available.first_where(a => available.all(b => a == b or wants(mind, a, b)))
+      else panic("no two proposals tie")
+    backing = backers(council, favorite, winner).size
+    if backing > 4 {
+      words = voices.protest(mind.member, favorite)
+      protests.push("{mind.member.title} “{words}” {backing} of 9 preferred it.")
+      accusers.push(mind.member)
+      model.stones[seat] += 1
+    } else if favorite == winner and model.stones[seat] > 0 {
+      forgivers.push(mind.member)
+      model.stones[seat] = 0
+    }
+  }
+
+  expect tab.texts(css(".accusation")) == protests
+  expect tab.is_visible("Nobody cries foul.") == protests.is_empty()
+  expect named_in(tab, ".gazette .alarm") == accusers and named_in(tab, ".forgiven") == forgivers
+  expect tab.has_text(css(".gazette"), "The jar is full.") == (model.stones.sum() >= 7)
+}
+
+fn named_in(tab: BrowserTab, selector: Str) -> List<Member> {
+  text = tab.texts(css(selector)).join("")
+  Member.all.filter(member => text.contains(member.title))
+}
+
+fn read_news(tab: BrowserTab, winner: Proposal, trouble: Trouble, edit model: Model) {
+  model.built.extend(winner.measures())
+  expect tab.is_visible("It Is Settled") == model.is_settled()
+  if model.is_settled() { return }
+  saved_by = [trouble.comfort, trouble.step].first_where(work => model.built.has(work))
+  season = Season { trouble, saved_by }
+  expect tab.texts(css(".report")) == [news.report(season)]
+  model.seasons.push(season)
+}
+
+fn check_gauges(tab: BrowserTab, model: Model) {
+  steps = Cause.all.map(cause => "{model.built.count(work => work.cause == cause)} of 4 built")
+  expect tab.texts(css(".gauges dd"))
+    == steps + ["{9 - model.losses()} of 9", "{model.stones.sum()} of 7"]
+}
+
+fn check_picture(tab: BrowserTab, model: Model) {
+  expect works_in(tab) == Measure.all.filter(work => model.built.has(work))
+  expect tab.count(css(".daylight")) == if model.built.has(:dome) { 0 } else { 1 }
+  expect tab.count(css(".old-street .lit"))
+    == if model.built.has(:exodus) { 0 } else { 9 - model.losses() }
+  expect tab.count(css(".scar")) == model.losses()
+  expect tab.count(css(".bunting")) == model.seasons.size - model.losses()
+  is_falling = model.seasons.last()?.trouble is some(:rains | :frost | :cough)
+  expect tab.count(css(".weather")) == Int(is_falling and not model.is_settled())
+}
