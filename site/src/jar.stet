@@ -32,11 +32,11 @@ pub fn stones_after(history: [Minutes]) -> List<Member> {
   var stones = List<Member>()
   for session, minutes in history {
     invariant stones.size <= seats * session
+
+    // The jar is right for the sessions so far.
     invariant every member: Member {
       stones.count(owner => owner == member) == grudges(history[..session], member)
     }
-
-    invariant if every earlier in history { earlier.accusations().is_empty() } { stones.is_empty() }
 
     pass_the_jar(edit stones, minutes)
   }

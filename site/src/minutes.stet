@@ -3,7 +3,7 @@ import json { Json }
 import ./agenda { Agenda }
 import ./measures { Proposal }
 import ./members { Member, majority }
-import ./voting { Division, Rankings, prefers, support, tally_is_support, vote_in_order }
+import ./voting { Division, Rankings, prefers, support, vote_in_order }
 
 // The most sessions that a term can have.
 pub const sessions = 6
@@ -51,7 +51,6 @@ pub proof fn a_beatable_opener_loses(minutes: Minutes, rival: Size) {
   require support(minutes.rankings, minutes.agenda.order[rival], minutes.agenda.order[0]) >= 5
   claim minutes.winner != minutes.agenda.order[0]
 
-  tally_is_support(minutes.divisions[rival - 1], minutes.rankings)
   stays_out(minutes, rival - 1, minutes.divisions.size - 1)
 }
 

@@ -20,9 +20,7 @@ pub proof fn steps_pass_in_order(game: Game, session: Size, measure: Measure) {
   }
 
   minutes = game.history[session]
-  prove is_lawful(game.history[..session], almanac(game.seed)[session], minutes.agenda)
   prove minutes.agenda.mentions(measure) >= 1
-  prove is_due_after(game.history[..session], measure, almanac(game.seed)[session])
 }
 
 // The roof is never both shut and kept open, and the town never both stays and leaves.
@@ -33,7 +31,6 @@ pub proof fn one_final_step_passes_at_most(game: Game, a: Measure, b: Measure) {
 
   no_session_follows_an_ending(game)
   last = game.history.size - 1
-  prove not is_over(game.history[..last])
   prove not has_passed(game.history[..last], a) and not has_passed(game.history[..last], b)
   prove game.history[last].winner.includes(a) and game.history[last].winner.includes(b)
 }

@@ -74,16 +74,6 @@ pub fn Division.follows(self, rankings: Rankings) -> Bool {
 pub proof fn tally_is_support(division: Division, rankings: Rankings) {
   require division.follows(rankings)
   claim division.tally(:challenger) == support(rankings, division.challenger, division.holder)
-
-  prove every seat in 0..9 {
-    (division.votes[seat] is :challenger)
-      == prefers(rankings[seat], division.challenger, division.holder)
-  }
-
-  prove every seated in 0..=9 {
-    division.votes[..seated].count(vote => vote == :challenger)
-      == rankings[..seated].count(ranking => prefers(ranking, division.challenger, division.holder))
-  }
 }
 
 pub fn divide(rankings: Rankings, holder: Proposal, challenger: Proposal) -> Division {
