@@ -107,7 +107,14 @@ pub fn Game.session(self) -> Int {
 pub fn Game.coming(self) -> Trouble { almanac(@seed)[@session() - 1] }
 
 // What the members want in the current session, secrets and all.
-pub fn Game.council(self) -> Council { @council_in(@session()) }
+pub fn Game.council(self) -> Council {
+  // Their minds are made up in the town as it stands, and not as it stood in an earlier session.
+  claim if @stage is :planning | :voting(_) {
+    result == council_for(@seed, @town(), almanac(@seed)[@history.size])
+  }
+
+  @council_in(@session())
+}
 
 pub fn Game.council_in(self, session: Int) -> Council {
   troubles = almanac(@seed)

@@ -31,6 +31,19 @@ test "works and troubles change what members want" {
   expect leaning(:hob, :farm, town) == -2
 }
 
+test "a trouble that was prevented teaches a different lesson, and only to those who dreaded it" {
+  town = Town { works: [:cistern], seasons: [Season { trouble: :rains, saved_by: :cistern }] }
+  expect Cause.all.map(cause => leaning(:hob, cause, town)) == [3, -2 + 3, 6]
+  expect Cause.all.map(cause => leaning(:gwen, cause, town)) == [3, -3, 8]
+}
+
+test "those who dread the coming trouble want its comfort most" (seed: u16, coming: Trouble) {
+  for seat, mind in council_for(seed, Town {}, coming) {
+    expect mind.member == Member.all[seat]
+    expect (mind.for_comfort > 3) == dreaded_by(coming).has(mind.member)
+  }
+}
+
 test "in the first session, different orders give at least three different winners" (
   seed: u16,
   coming: Trouble,
