@@ -1,8 +1,8 @@
-// Whole terms are played on the page, and each screen is compared with a plain model. The model
-// starts from what things are worth to the members, and uses no code for votes, the jar or the
-// town.
+// Whole terms are played on the page, and compared with a plain model. That starts from what things
+// are worth to the members, and has its own code for the votes, the jar and the town.
 import json
 import test_tabs { BrowserTab, css }
+import ./agenda { Agenda }
 import ./chairs { meddle, scheme }
 import ./measures { Cause, Measure, Proposal }
 import ./members { Member }
@@ -26,6 +26,10 @@ fn wants(mind: Mind, a: Proposal, b: Proposal) -> Bool {
   mind.worth(a) > mind.worth(b) or (mind.worth(a) == mind.worth(b) and a.number() < b.number())
 }
 
+fn ranking_of(mind: Mind, available: [Proposal]) -> List<Proposal> {
+  available.sorted_by(proposal => available.count(rival => wants(mind, rival, proposal)))
+}
+
 fn backers(council: Council, a: Proposal, b: Proposal) -> List<Member> {
   council.filter(mind => wants(mind, a, b)).map(mind => mind.member)
 }
@@ -41,7 +45,7 @@ test "every screen of a term agrees with a plain model" {
     expect order_in(tab) == game.agenda.order.map(proposal => proposal.title())
     check_gauges(tab, model)
     check_picture(tab, model)
-    winner = take_votes(tab, game.council(), game.agenda.order)
+    winner = take_votes(tab, game.council(), game.agenda)
     hear_reactions(tab, game.council(), game.agenda.available(), winner, edit model)
     read_news(tab, winner, trouble, edit model)
     check_gauges(tab, model)
@@ -59,14 +63,20 @@ test "every screen of a term agrees with a plain model" {
 }
 
 // Clicks through a session's votes, and returns the winner.
-fn take_votes(tab: BrowserTab, council: Council, order: [Proposal]) -> Proposal {
-  var holder = order[0], margin = "", record = List<Text>(), book = List<Text>()
-  for round, challenger in order[1..] {
+fn take_votes(tab: BrowserTab, council: Council, agenda: Agenda) -> Proposal {
+  var holder = agenda.order[0], margin = "", record = List<Text>(), book = List<Text>()
+  var roll = council.map(mind => Text(mind.member.title))
+  for round, challenger in agenda.order[1..] {
     proceed(tab, if round == 0 { "Call the vote" } else { "Next vote" })
     (noes, ayes) = (backers(council, holder, challenger), backers(council, challenger, holder))
     record.push("{noes.size} {holder.title()} {names_of(noes)}".trim())
     record.push("{ayes.size} {challenger.title()} {names_of(ayes)}".trim())
     book.push("{holder.title()} {noes.size}–{ayes.size} {challenger.title()}")
+    for seat, mind in council {
+      vote = if ayes.has(mind.member) { challenger } else { holder }
+      roll[seat].add(" {vote.title()}")
+    }
+
     expect tab.texts(css(".count")) == record
     expect tab.texts(css(".lobby strong")) == ["{noes.size}", "{ayes.size}"]
     expect tab.texts(css(".lobby .label")) == [holder.title(), challenger.title()]
@@ -82,6 +92,12 @@ fn take_votes(tab: BrowserTab, council: Council, order: [Proposal]) -> Proposal 
   tab.click("Minutes")
   expect tab.texts(css(".entry ol li")) == book
   expect tab.texts(css(".resolved")) == ["Resolved: {holder.title()}"]
+  for seat, mind in council {
+    titles = ranking_of(mind, agenda.available()).map(proposal => proposal.title())
+    roll[seat].add(" {titles.join(" › ")}")
+  }
+
+  expect tab.texts(css("tbody tr")) == roll
   tab.click("Close")
   holder
 }
@@ -95,8 +111,7 @@ fn hear_reactions(
 ) {
   var protests = List<Text>(), accusers = List<Member>(), forgivers = List<Member>()
   for seat, mind in council {
-    favorite = available.first_where(a => available.all(b => a == b or wants(mind, a, b)))
-      else panic("no two proposals tie")
+    favorite = ranking_of(mind, available)[0]
     backing = backers(council, favorite, winner).size
     if backing > 4 {
       words = voices.protest(mind.member, favorite)
