@@ -116,3 +116,7 @@ test "order alone matters in over nine sessions in ten, and in four in five late
     expect these.size >= 30 and these.count(order_matters) * 5 >= these.size * 4
   }
 }
+
+test "order matters even in a town whose council hardly ever looks divided in public" {
+  expect order_matters(openings(24)[3])
+}
