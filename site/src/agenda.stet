@@ -21,6 +21,7 @@ pub type Change =
 
 pub fn Agenda.new(docket: [Measure]) -> Agenda {
   require not docket.is_empty()
+  claim result.is_plain()
   claim every measure: Measure {
     result.mentions(measure) == docket.count(it => it == measure)
   }
@@ -49,6 +50,44 @@ pub fn Agenda.is_ranked_by(self, ranking: [Proposal]) -> Bool {
 pub spec fn Agenda.mentions(self, measure: Measure) -> Int {
   @order.sum(proposal => times_in(proposal, measure))
     + @drawer.sum(proposal => times_in(proposal, measure))
+}
+
+// Whether nothing is shelved or bundled.
+pub spec fn Agenda.is_plain(self) -> Bool {
+  @drawer.is_empty() and every proposal in @order { proposal is not :bundle(_, _) }
+}
+
+// Two plain papers with the same business, once each, differ only in their order.
+pub proof fn plain_papers_agree(a: Agenda, b: Agenda) {
+  require a.is_plain() and b.is_plain()
+  require every measure: Measure {
+    a.mentions(measure) == b.mentions(measure) and a.mentions(measure) <= 1
+  }
+
+  claim every proposal: Proposal { a.order.has(proposal) == b.order.has(proposal) }
+  claim every i in 1..a.order.size { a.order[i] != a.order[0] }
+
+  prove every proposal: Proposal {
+    a.order.has(proposal) == b.order.has(proposal) and a.order.count(it => it == proposal) <= 1
+  } by {
+    if proposal is :single(measure) {
+      singles_are_counted(a.order, measure)
+      singles_are_counted(b.order, measure)
+    }
+  }
+
+  first = a.order[0]
+  count_join(a.order[..1], a.order[1..], it => it == first)
+  prove a.order.count(it => it == first) <= 1
+  prove not a.order[1..].has(first)
+}
+
+proof fn singles_are_counted(order: [Proposal], measure: Measure) {
+  require every proposal in order { proposal is not :bundle(_, _) }
+  claim order.sum(proposal => times_in(proposal, measure))
+    == order.count(it => it == Proposal.single(measure))
+
+  if order.size > 0 { singles_are_counted(order[..order.size - 1], measure) }
 }
 
 // Whether the agenda has each measure as often as the docket does.

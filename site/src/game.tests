@@ -93,27 +93,15 @@ fn order_matters(game: Game) -> Bool {
   winner_after(game, [:reorder(winner, 0)]) != winner
 }
 
-test "in every session, another agenda gives another winner" (seed: u32) {
-  for game in openings(seed) {
-    winner = game.outcome().winner
-    expect order_matters(game) or winner_after(game, [:shelve(winner)]) != winner
-  }
+test "in every session, order alone can change the winner" (seed: u32) {
+  expect openings(seed).all(order_matters)
 }
 
-test "order alone changes the winner, unless one proposal beats all the others" (seed: u32) {
-  for game in openings(seed) {
-    (council, paper) = (game.council(), game.agenda.order)
-    is_firm = paper.any(a => paper.all(b => a == b or council.count(mind => wants(mind, a, b)) > 4))
-    expect order_matters(game) == not is_firm
-  }
-}
-
-test "order alone matters in over nine sessions in ten, and in four in five late in a term" {
+test "order matters late in a term, as well as early" {
   opened = List.filled_by(300, seed => openings(seed)).flat_map(games => games)
-  expect opened.count(order_matters) * 10 > opened.size * 9
   for session in 1..=6 {
     these = opened.filter(game => game.session() == session)
-    expect these.size >= 30 and these.count(order_matters) * 5 >= these.size * 4
+    expect these.size >= 30 and these.count(order_matters) == these.size
   }
 }
 

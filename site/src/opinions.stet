@@ -1,11 +1,11 @@
 // What the members want in a given session, and how that becomes a ranking.
 import random { Rng }
 import ./agenda { Agenda }
-import ./measures { Cause, Measure, Proposal }
+import ./measures { Cause, Measure, Proposal, numbers_are_unique }
 import ./members { Member, majority, seats }
 import ./town { Season, Town }
 import ./troubles { Trouble, dreaded_by }
-import ./voting { Ranking, Rankings, support }
+import ./voting { Ranking, Rankings, prefers, support }
 
 const secret_weight = 4
 const dread_weight = 4
@@ -46,8 +46,41 @@ pub fn Mind.rank(self, proposals: [Proposal]) -> Ranking {
   }
 
   claim every proposal: Proposal { result.has(proposal) == proposals.has(proposal) }
+  claim every a in proposals {
+    every b in proposals { prefers(result, a, b) == @would_trade(b, a) }
+  }
 
-  proposals.sorted_by(proposal => (-@worth(proposal), proposal.number()))
+  ranking = proposals.sorted_by(proposal => (-@worth(proposal), proposal.number()))
+  prove every a in proposals {
+    every b in proposals { prefers(ranking, a, b) == @would_trade(b, a) }
+  } by {
+    the_earlier_is_preferred(self, ranking, a, b)
+  }
+
+  ranking
+}
+
+proof fn the_earlier_is_preferred(mind: Mind, ranking: [Proposal], a: Proposal, b: Proposal) {
+  require ranking.has(a) and ranking.has(b)
+  require every later in 0..ranking.size {
+    every earlier in 0..later { not mind.would_trade(ranking[earlier], ranking[later]) }
+  }
+
+  claim prefers(ranking, a, b) == mind.would_trade(b, a)
+
+  numbers_are_unique(a, b)
+  if ranking.find(a) is some(i) and ranking.find(b) is some(j) {
+    prove prefers(ranking, a, b) == (i < j)
+  }
+}
+
+pub spec fn Mind.would_trade(self, held: Proposal, rival: Proposal) -> Bool {
+  @worth(rival) > @worth(held) or (@worth(rival) == @worth(held) and rival.number() < held.number())
+}
+
+// How many members would trade one proposal for another.
+pub spec fn defectors(council: Council, held: Proposal, rival: Proposal) -> Int {
+  council.count(mind => mind.would_trade(held, rival))
 }
 
 // The cause that a member speaks for in public.
@@ -58,9 +91,31 @@ pub fn Mind.banner(self) -> Cause {
 pub fn rankings_of(council: Council, agenda: Agenda) -> Rankings {
   claim every ranking in result { agenda.is_ranked_by(ranking) }
   claim every seat, mind in council { result[seat] == mind.rank(agenda.available()) }
+  claim every a in agenda.order {
+    every b in agenda.order { support(result, a, b) == defectors(council, b, a) }
+  }
 
   available = agenda.available()
-  council.map(mind => mind.rank(available))
+  rankings = council.map(mind => mind.rank(available))
+  prove every a in agenda.order {
+    every b in agenda.order { support(rankings, a, b) == defectors(council, b, a) }
+  } by {
+    each_seat_counts_once(council, rankings, a, b)
+  }
+
+  rankings
+}
+
+proof fn each_seat_counts_once(minds: [Mind], rankings: [Ranking], a: Proposal, b: Proposal) {
+  require rankings.size == minds.size
+  require every mind in minds { mind.worth(a) returns _ and mind.worth(b) returns _ }
+  require every seat, mind in minds { prefers(rankings[seat], a, b) == mind.would_trade(b, a) }
+  claim rankings.count(ranking => prefers(ranking, a, b))
+    == minds.count(mind => mind.would_trade(b, a))
+
+  if minds.size > 0 {
+    each_seat_counts_once(minds[..minds.size - 1], rankings[..minds.size - 1], a, b)
+  }
 }
 
 // The council as the Chair knows it, with no secrets but those of the members who were sounded out.
@@ -73,9 +128,31 @@ pub fn as_known(council: Council, sounded: [Member]) -> Council {
   })
 }
 
+// Whether, whichever proposal you name, five members would rather have one of the others.
+pub spec fn can_beat_each(council: Council, proposals: [Proposal]) -> Bool {
+  every held in proposals {
+    any rival in proposals { defectors(council, held, rival) >= 5 }
+  }
+}
+
+pub proof fn any_opener_has_a_rival(council: Council, paper: [Proposal], agenda: Agenda) {
+  require can_beat_each(council, paper)
+  require every proposal: Proposal { agenda.order.has(proposal) == paper.has(proposal) }
+  claim if rankings_of(council, agenda) returns rankings {
+    any rival in agenda.order { support(rankings, rival, agenda.order[0]) >= 5 }
+  }
+
+  if paper.find(agenda.order[0]) is some(at) {
+    prove any rival in paper { defectors(council, paper[at], rival) >= 5 }
+    prove any rival in agenda.order { defectors(council, agenda.order[0], rival) >= 5 }
+  }
+}
+
 // Moods are drawn again until no proposal beats all the others, since the order of business would
 // then make no difference. A council that has really made up its mind is left that way.
 pub fn council_for(seed: Int, town: Town, coming: Trouble) -> Council {
+  claim can_beat_each(result, Agenda(town.docket(coming)).order)
+
   var rng = random.stream(seed, 1 + town.seasons.size)
   agenda = Agenda(town.docket(coming))
   var council: Council = draw_council(edit rng, town, coming)
@@ -88,6 +165,8 @@ pub fn council_for(seed: Int, town: Town, coming: Trouble) -> Council {
 }
 
 fn is_divided(council: Council, agenda: Agenda) -> Bool {
+  claim result == can_beat_each(council, agenda.order)
+
   rankings = rankings_of(council, agenda)
   agenda.order.all(
     proposal => agenda.order.any(rival => support(rankings, rival, proposal) >= majority)

@@ -1,8 +1,12 @@
 // What follows from a Game's claims, for any term that was played or read from a save.
+import ./agenda { Agenda, plain_papers_agree }
 import ./game { Game, is_due_after, is_lawful, is_over }
 import ./measures { Cause, Measure }
+import ./minutes { a_beatable_opener_loses }
+import ./opinions { any_opener_has_a_rival, council_for, rankings_of }
 import ./town { has_passed }
 import ./troubles { almanac }
+import ./voting { support }
 
 // No session is held, or even opened, once the jar is full or a cause is finished.
 pub proof fn no_session_follows_an_ending(game: Game) {
@@ -55,6 +59,28 @@ pub proof fn a_fate_is_a_finished_cause(game: Game, cause: Cause) {
       if other.is_final() and has_passed(game.history, other) { other == last }
     } by {
       one_final_step_passes_at_most(game, last, other)
+    }
+  }
+}
+
+// With nothing bundled or shelved, order alone can change the winner: the Chair calls it first.
+pub proof fn whatever_is_called_first_loses(game: Game) {
+  require game.stage is :planning | :voting(_)
+  require game.agenda.is_plain()
+  claim if game.outcome() returns minutes { minutes.winner != game.agenda.order[0] }
+
+  order = game.agenda.order
+  if game.outcome() returns minutes {
+    (town, coming) = (game.town(), almanac(game.seed)[game.history.size])
+    council = council_for(game.seed, town, coming)
+    plain = Agenda(town.docket(coming))
+    prove every measure: Measure { plain.mentions(measure) == game.agenda.mentions(measure) }
+    plain_papers_agree(game.agenda, plain)
+    any_opener_has_a_rival(council, plain.order, game.agenda)
+    prove minutes.rankings == rankings_of(council, game.agenda)
+    prove any rival in order { support(minutes.rankings, rival, order[0]) >= 5 }
+    if order.find_where(rival => support(minutes.rankings, rival, order[0]) >= 5) is some(rival) {
+      a_beatable_opener_loses(minutes, rival)
     }
   }
 }
