@@ -10,7 +10,8 @@ import ./voting { Ranking, Rankings, prefers, support }
 const secret_weight = 4
 const dread_weight = 4
 const lesson_weight = 3
-const max_draws = 60
+const choosy_draws = 60
+const max_draws = 10_000
 
 // A feeling about one measure, which a member only admits to when sounded out.
 pub data Secret { measure: Measure, is_fond: Bool }
@@ -149,19 +150,20 @@ pub proof fn any_opener_has_a_rival(council: Council, paper: [Proposal], agenda:
 }
 
 // Moods are drawn again until no proposal beats all the others, since the order of business would
-// then make no difference. A council that has really made up its mind is left that way.
+// then make no difference. It's best if the clerk can see that too, but in some towns the members
+// agree in public, and only their secrets divide them.
 pub fn council_for(seed: Int, town: Town, coming: Trouble) -> Council {
   claim can_beat_each(result, Agenda(town.docket(coming)).order)
 
   var rng = random.stream(seed, 1 + town.seasons.size)
   agenda = Agenda(town.docket(coming))
-  var council: Council = draw_council(edit rng, town, coming)
-  for _ in 0..max_draws {
-    if is_divided(council, agenda) and is_divided(as_known(council, []), agenda) { break }
+  for draw in 0..max_draws {
     council = draw_council(edit rng, town, coming)
+    if not is_divided(council, agenda) { continue }
+    if draw >= choosy_draws or is_divided(as_known(council, []), agenda) { return council }
   }
 
-  council
+  panic("in every town that can be reached, about one draw in 150 or more is divided")
 }
 
 fn is_divided(council: Council, agenda: Agenda) -> Bool {

@@ -60,3 +60,38 @@ test "in the first session, different orders give at least three different winne
 
   expect winners.size == 3
 }
+
+// What one session might leave, short of a final step. To keep the towns few, this leaves out what
+// no opinion depends on: the comforts, the order of events, and which remedy saved the town.
+fn towns_after(town: Town, trouble: Trouble) -> List<Town> {
+  docket = town.docket(trouble).filter(measure => not measure.is_final())
+  winners = docket.flat_map(a => docket.map(b => [a, b].list())) + [List<Measure>()]
+  winners.map(winner => {
+    built = Town { works: town.works + winner }
+    season = Season { trouble, saved_by: built.defense_against(trouble).map(_ => trouble.comfort) }
+    Town {
+      works: Measure.all.filter(work => built.has(work) and work.cause is not none),
+      seasons: (town.seasons + [season]).sorted_by(it => Int(it.trouble)),
+    }
+  })
+}
+
+test "a divided council is found in every town that can be reached" {
+  set_time_limit(6m)
+  var towns = Set.of([Town {}]), seed = 0
+  for _ in 1..=6 {
+    var next = Set<Town>()
+    for town in towns {
+      for coming in Trouble.all {
+        if town.seasons.any(season => season.trouble == coming) { continue }
+        seed += 1
+        expect is_divided(council_for(seed, town, coming), Agenda(town.docket(coming)))
+        for later in towns_after(town, coming) { next.add(later) }
+      }
+    }
+
+    towns = next
+  }
+
+  expect seed > 60_000
+}
