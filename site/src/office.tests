@@ -2,6 +2,7 @@ import test_tabs { css, open_tab }
 import ./agenda { Agenda }
 import ./chairs { bully, meddle, played }
 import ./troubles { almanac }
+import ./visits { first_session, proceed }
 
 // The first release wrote these. Whatever is asked of a save later, they have to go on opening.
 const old_voting: Str = embed "saves/voting.json"
@@ -91,4 +92,19 @@ test "a save can't open a session after a removal, or after a final step" {
     expect not opens_with(save_of(game), ended, `"stage":"planning","agenda":` + json.encode(next))
     expect opens_with(save_of(game), "farewell", "aftermath")
   }
+}
+
+test "a question left open in one tab can't resign a town begun in another" with test_tabs {
+  (first, second) = (first_session(), open_tab("/"))
+  first.click("Resign")
+  for label in ["Resign", "Hand in the gavel", "Farm the light"] { proceed(second, label) }
+  first.click("Hand in the gavel")
+  for tab in [first, second] { expect tab.texts(css("dt:has(em)")) == ["Farm your aim"] }
+}
+
+test "picking an aim in a tab that was asleep doesn't erase a game from another" with test_tabs {
+  tab = open_tab("/")
+  tab.store(:local, "term", old_voting, is_heard: false)
+  tab.click("Farm the light")
+  expect tab.texts(css(".session")) == ["Session 2 of 6"]
 }
