@@ -1,8 +1,9 @@
-import test_tabs { css, open_tab }
+import test_tabs { css, open_tab, role, wait }
 import ./agenda { Agenda }
 import ./chairs { bully, meddle, played }
+import ./game { Stage }
 import ./troubles { almanac }
-import ./visits { first_session, proceed }
+import ./visits { first_session, order_in, proceed, vote_through }
 
 // The first release wrote these. Whatever is asked of a save later, they have to go on opening.
 const old_voting: Str = embed "saves/voting.json"
@@ -107,4 +108,54 @@ test "picking an aim in a tab that was asleep doesn't erase a game from another"
   tab.store(:local, "term", old_voting, is_heard: false)
   tab.click("Farm the light")
   expect tab.texts(css(".session")) == ["Session 2 of 6"]
+}
+
+fn at_stage(stage: Stage) -> Game {
+  var game = Game(1, :seal)
+  while game.stage != stage { game.play(:proceed) }
+  game
+}
+
+// Each kind of change to the save: the game that's on the screen, and the clicks that change it.
+fn changes_to_the_save() -> List<(Game?, List<Text>)> {
+  [
+    (none, ["Farm the light"]),
+    (at_stage(:planning), ["Sound out Agda"]),
+    (at_stage(:planning), ["Shelve Soil Beds"]),
+    (at_stage(:planning), ["Call the vote"]),
+    (at_stage(:planning), ["Resign", "Hand in the gavel"]),
+    (at_stage(:voting(1)), ["Next vote"]),
+    (at_stage(:aftermath), ["Open session 2"]),
+    (at_stage(:farewell), ["Chair another council"]),
+  ]
+}
+
+test "a tab that has fallen behind catches up, and changes nothing that it hadn't shown"
+    with test_tabs {
+  (shown, clicks) = changes_to_the_save()[each(0..changes_to_the_save().size)]
+  var later = at_stage(:aftermath)
+  later.play(:proceed)
+  newest = each(later, Game(2, :farm))
+  tab = open_tab("/")
+  tab.store(:local, "term", json.encode(Saved { game: shown }))
+  wait(500ms)
+  tab.store(:local, "term", save_of(newest), is_heard: false)
+  for label in clicks { proceed(tab, label) }
+  expect tab.stored(:local, "term") == save_of(newest)
+  expect order_in(tab) == newest.agenda.order.map(proposal => proposal.title())
+}
+
+test "a game goes on, with a warning, when the browser can't save it" with test_tabs {
+  tab = first_session()
+  tab.set_storage_full(true)
+  vote_through(tab)
+  expect tab.texts(css(".gazette h2")) == ["Carried 5–4: Survey"]
+  expect tab.has_text(role(:alert), "couldn't be saved")
+}
+
+test "a save that can't be read is set aside, and not erased, by a new game" with test_tabs {
+  tab = open_tab("/")
+  tab.store(:local, "term", "not a game")
+  tab.click("Farm the light")
+  expect tab.is_visible("Session 1 of 6") and tab.stored(:local, "term.unread") == "not a game"
 }
