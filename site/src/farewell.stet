@@ -24,7 +24,9 @@ pub view Farewell(game: Game) {
             <Portrait member={member} expression={if @is_thanked { :pleased } else { :angry }}/>
           }
         </div>
-        <button class="primary" on.click={office.leave_office()}>"Chair another council"</button>
+        <button class="primary" on.click={office.leave_office(game)}>
+          "Chair another council"
+        </button>
       </div>
       <article class="speech light">
         <h3>

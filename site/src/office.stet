@@ -10,12 +10,19 @@ pub Saved is Json
 live saved = storage.slot("term", Saved {})
 pub live current = @saved.value.game
 
-pub fn take_office(aim: Cause) {
-  @saved.set(Saved { game: Game(Random.below(1_000_000), aim) })
-}
+pub fn take_office(aim: Cause) { replace_game(none, Game(Random.below(1_000_000), aim)) }
 
-pub fn leave_office() { @saved.set(Saved {}) }
+pub fn leave_office(game: Game) { replace_game(game, none) }
 
 pub fn play(move: Move) {
-  @saved.change(it => if edit it.game is some(game) { game.play(move) })
+  shown = copy @current
+  var next = copy shown
+  if edit next is some(game) { game.play(move) }
+  replace_game(shown, next)
+}
+
+// Another tab may have saved something else while this one was asleep, or was asking a question.
+// That's then kept, and this tab catches up with it.
+fn replace_game(shown: Game?, next: Game?) {
+  @saved.change(it => if it.game == shown { it.game = copy next })
 }

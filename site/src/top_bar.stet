@@ -8,7 +8,7 @@ import ./office
 
 type Reading = handbook | minutes
 
-action resign() {
+action resign(game: Game) {
   skip if running
 
   is_sure = await dialog.confirm(
@@ -18,7 +18,7 @@ action resign() {
     decline: "Stay on",
     is_destructive: true,
   )
-  if is_sure { office.leave_office() }
+  if is_sure { office.leave_office(game) }
 }
 
 pub view TopBar(game: Game) {
@@ -35,7 +35,9 @@ pub view TopBar(game: Game) {
         <Icon name={icons.book_open}/>"Minutes"
       </button>
       if game.stage is not :farewell {
-        <button class="ghost" on.click={resign()}><Icon name={icons.door_open}/>"Resign"</button>
+        <button class="ghost" on.click={resign(game)}>
+          <Icon name={icons.door_open}/>"Resign"
+        </button>
       }
     </div>
   </header>
