@@ -1,5 +1,5 @@
 import test_tabs { css }
-import ./visits { first_session, proceed, vote_through }
+import ./visits { first_session, proceed, tips_by_keyboard, vote_through }
 
 with test_tabs
 
@@ -34,4 +34,11 @@ test "the briefing names just those whose banner has changed" {
   }
 
   expect converts > 0
+}
+
+test "the keyboard can find out whose stones are in the jar" {
+  tab = first_session()
+  vote_through(tab)
+  proceed(tab, "Open session 2")
+  expect tips_by_keyboard(tab).has("Stones from Cleo, Dov")
 }
