@@ -1,5 +1,6 @@
 import test_tabs { css, open_tab }
-import ./visits { first_session, order_in, proceed, vote_through }
+import ./game { Game, Stage }
+import ./visits { first_session, order_in, proceed, resume, tips_by_keyboard, vote_through }
 
 with test_tabs
 
@@ -89,4 +90,18 @@ test "a save whose votes have been doctored is refused" {
   tab.store(:local, "term", saved.replace(`"votes":["challenger"`, `"votes":["holder"`))
   tab.reload()
   expect tab.count(css(".aim")) == 3
+}
+
+// The initials on the paper are left out, since their tips only spell out which side they stand on.
+test "whatever a tooltip tells the mouse, one tells the keyboard" {
+  set_time_limit(2m)
+  var game = Game(0, :seal)
+  while not game.agenda.order.has(:single(:exodus)) { game.play(:proceed) }
+  stage = each(Stage.planning, :voting(1), :aftermath, :farewell)
+  while game.stage != stage { game.play(:proceed) }
+  tab = resume(game)
+  expect tab.count(css(".work[data-tip]")) > 0 and tab.count(css(".scar[data-tip]")) > 0
+  told = tips_by_keyboard(tab).flat_map(tip => tip.split_text(" › ").list().map(part => Text(part)))
+  untold = "[data-tip]:not(.initial)" + told.map(tip => ":not([data-tip=\"{tip}\"])").join("")
+  expect tab.count(css(untold)) == 0
 }
