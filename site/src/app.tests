@@ -101,7 +101,8 @@ test "whatever a tooltip tells the mouse, one tells the keyboard" {
   while game.stage != stage { game.play(:proceed) }
   tab = resume(game)
   expect tab.count(css(".work[data-tip]")) > 0 and tab.count(css(".scar[data-tip]")) > 0
-  told = tips_by_keyboard(tab).flat_map(tip => tip.split_text(" › ").list().map(part => Text(part)))
+  tips = tips_by_keyboard(tab)
+  told = tips + tips.flat_map(tip => tip.split_text(" › ").list().map(step => Text(step)))
   untold = "[data-tip]:not(.initial)" + told.map(tip => ":not([data-tip=\"{tip}\"])").join("")
   expect tab.count(css(untold)) == 0
 }

@@ -13,7 +13,11 @@ import ./town { Town, houses }
 pub view Gauges(game: Game, town: Town) {
   <dl class="gauges">
     for cause in Cause.all {
-      <div data-cause={cause.name}>
+      <div
+        data-cause={cause.name}
+        data-tip={cause.steps().map(step => step.title).join(" › ")}
+        tabindex="0"
+      >
         <dt>
           <CauseIcon cause={cause}/>{cause.verb} if cause == game.aim { <em>" your aim"</em> }
         </dt>
@@ -42,6 +46,7 @@ view Suspicion(stones: [Member]) {
     data-tip={
       if stones.is_empty() { "Nobody has a stone in the jar." } else { "Stones from {@owners}" }
     }
+    tabindex="0"
   >
     <dt>"Black stones"</dt>
     <dd>

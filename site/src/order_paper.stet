@@ -58,7 +58,10 @@ view Tools(agenda: Agenda, proposal: Proposal) {
       </Menu>
     }
     if proposal is :single(measure) and measure.is_final() {
-      <small data-tip="A final step can’t be bundled, and ends your term if it passes.">
+      <small
+        data-tip="A final step can’t be bundled, and ends your term if it passes."
+        tabindex="0"
+      >
         <Icon name={icons.flag}/>" Final"
       </small>
     }

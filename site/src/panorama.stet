@@ -18,7 +18,7 @@ pub view Panorama(town: Town, planned: [Measure] = [], fresh: [Measure] = []) {
   <svg
     class="panorama"
     viewBox="0 0 1200 480"
-    role="img"
+    role="group"
     aria-label={description(town)}
     data-weather={town.seasons.last()?.trouble.name}
   >
@@ -45,7 +45,15 @@ pub view Panorama(town: Town, planned: [Measure] = [], fresh: [Measure] = []) {
       }
     }
     for work in town.works {
-      <g class="work" class.fresh={fresh.has(work)} data-work={work.name} data-tip={work.title}>
+      <g
+        class="work"
+        class.fresh={fresh.has(work)}
+        data-work={work.name}
+        role="img"
+        aria-label={work.title}
+        data-tip={work.title}
+        tabindex="0"
+      >
         <Work measure={work}/>
       </g>
     }
@@ -62,7 +70,16 @@ fn description(town: Town) -> Text {
 
 // A trouble that struck leaves a mark for good.
 view Scar(trouble: Trouble) {
-  <g class="scar" data-scar={trouble.name} data-tip="Left by {trouble.title}">
+  live caption = "Left by {trouble.title}"
+
+  <g
+    class="scar"
+    data-scar={trouble.name}
+    role="img"
+    aria-label={@caption}
+    data-tip={@caption}
+    tabindex="0"
+  >
     match trouble {
       :rains => <path d="M330 410 q90 22 190 0Z M670 410 q70 18 150 0Z" fill="#5f9fc9"/>
       :frost => <path
