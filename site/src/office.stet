@@ -23,6 +23,6 @@ pub fn play(move: Move) {
 
 // Another tab may have saved something else while this one was asleep, or was asking a question.
 // That's then kept, and this tab catches up with it.
-fn replace_game(shown: Game?, next: Game?) {
+fn replace_game(shown: read Game?, next: Game?) {
   @saved.change(it => if it.game == shown { it.game = copy next })
 }
