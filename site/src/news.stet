@@ -7,9 +7,11 @@ pub fn omen(town: Town, trouble: Trouble) -> Text {
     return "The town is ready, thanks to the {defense.title}."
   }
 
-  remedies =
-    town.docket(trouble).filter(measure => measure == trouble.comfort or measure == trouble.step)
-  "Without {remedies.map(remedy => "the {remedy.title}").join(" or ")}, a household will leave."
+  docket = town.docket(trouble)
+  remedies = docket.filter(measure => measure == trouble.comfort or measure == trouble.step)
+  var escapes = remedies.map(remedy => "the {remedy.title}")
+  if docket.any(measure => measure.is_final()) { escapes.push("a final step") }
+  "Without {escapes.join(" or ")}, a household will leave."
 }
 
 pub fn report(season: Season) -> Text {
