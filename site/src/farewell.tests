@@ -49,10 +49,11 @@ test "six sessions with nothing settled still end in thanks" {
   expect tab.is_visible("A Safe Pair of Hands") and tab.has_text(css(".speech"), "wrong to rush")
 }
 
+// The Soil Beds and the Survey are shelved twice, and the Cistern and the Infirmary once.
 test "a bully's drawer is searched" {
   tab = resume(played(1, :seal, (edit game) => bully(edit game)))
   expect tab.has_text(css(".speech"), "In 2 sessions,")
-    and tab.has_text(css(".speech"), "found 6 proposals")
+    and tab.has_text(css(".speech"), "found 4 measures")
 }
 
 test "a Chair who is removed by the vote that finishes their aim gets no thanks" {

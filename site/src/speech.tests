@@ -18,3 +18,11 @@ expect fate_of(Town { works: [:nets, :gardens] })
 
 expect fate_of(Town { works: [:gardens] }) == "The roof stays open, and some of us have freckles."
 expect achievements(Town {}) == "We built nothing, after full debate."
+
+test "a work that was shelved, and later built, isn't found in the drawer" {
+  var game = Game(1, :seal)
+  game.play(:arrange(:shelve(:single(:beds))))
+  while game.stage != :farewell { game.play(:proceed) }
+  expect game.ending() == Ending.noticed and game.town().has(:beds)
+  expect not paragraphs(game).join(" ").contains("drawer")
+}
