@@ -1,3 +1,4 @@
+import ./chairs { meddle, played }
 import ./measures { Measure }
 
 test "the last speech names every work that passed, and no other" (seed: u16, aim: Cause) {
@@ -25,4 +26,18 @@ test "a work that was shelved, and later built, isn't found in the drawer" {
   while game.stage != :farewell { game.play(:proceed) }
   expect game.ending() == Ending.noticed and game.town().has(:beds)
   expect not paragraphs(game).join(" ").contains("drawer")
+}
+
+test "the drawer is found to hold what was shelved and hasn't passed since, once each" (seed: u32) {
+  var drawer = Set<Measure>()
+  term = played(seed, :seal, (edit game) => {
+    meddle(edit game)
+    for measure in Measure.all {
+      if game.agenda.drawer.any(proposal => proposal.includes(measure)) { drawer.add(measure) }
+      if game.outcome().winner.includes(measure) { _ = drawer.swap_remove(measure) }
+    }
+  })
+
+  expect charges(term).contains("drawer") == (drawer.size > 0)
+  expect drawer.size == 0 or charges(term).contains("found {drawer.size} ")
 }
