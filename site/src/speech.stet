@@ -1,7 +1,7 @@
 // The council's last word, which is written from the minutes.
 import ./game { Ending, Game }
 import ./jar
-import ./measures { Cause }
+import ./measures { Cause, Measure }
 import ./prose { works_named }
 import ./town { Town, houses, is_settled }
 
@@ -58,11 +58,14 @@ pub fn paragraphs(game: Game) -> List<Text> {
 
 fn charges(game: Game) -> Text {
   disputed = game.history.count(minutes => not minutes.accusations().is_empty())
-  hidden = game.history.sum(minutes => minutes.agenda.drawer.size)
+  town = game.town()
+  shelved = game.history.flat_map(minutes => minutes.agenda.drawer)
+  hidden =
+    Measure.all.count(measure => not town.has(measure) and shelved.any(it => it.includes(measure)))
   drawer = if hidden == 0 {
     ""
   } else {
-    " We also found {hidden.with_noun("proposal", "proposals")} in your drawer."
+    " We also found {hidden.with_noun("measure", "measures")} in your drawer."
   }
 
   "In {disputed.with_noun("session", "sessions")}, members protested that most of us wanted something else, and they were right.{drawer}"
