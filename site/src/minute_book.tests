@@ -1,4 +1,4 @@
-import test_tabs { css }
+import test_tabs { css, open_tab }
 import ./visits { first_session, proceed, vote_through }
 
 with test_tabs
@@ -30,4 +30,11 @@ test "the book keeps an earlier session's tallies, votes and rankings as they we
     == "Cleo Do Nothing Soil Beds Survey Cistern Soil Beds › Cistern › Survey › Do Nothing › Rock Nets"
   expect rows[8]
     == "Ines Rock Nets Rock Nets Rock Nets Survey Rock Nets › Survey › Cistern › Do Nothing › Soil Beds"
+}
+
+test "a blank book that's left open is written in when another tab declares a result" {
+  (first, second) = (first_session(), open_tab("/"))
+  second.click("Minutes")
+  vote_through(first)
+  expect second.texts(css(".resolved")) == ["Resolved: Survey"]
 }
