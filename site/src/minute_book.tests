@@ -1,5 +1,8 @@
+import json
 import test_tabs { css, open_tab }
-import ./visits { first_session, proceed, vote_through }
+import ./game { Game }
+import ./office { Saved }
+import ./visits { first_session, proceed, resume, vote_through }
 
 with test_tabs
 
@@ -37,4 +40,21 @@ test "a blank book that's left open is written in when another tab declares a re
   second.click("Minutes")
   vote_through(first)
   expect second.texts(css(".resolved")) == ["Resolved: Survey"]
+}
+
+fn after_sessions(count: Int) -> Game {
+  var game = Game(1, :seal)
+  while game.history.size < count { game.play(:proceed) }
+  game
+}
+
+test "an open book shows the session that was picked, if it's still there, and otherwise the latest" {
+  (before, picked) = each((0, 0), (2, 0), (2, 1), (3, 2))
+  after = each(0..=3)
+  tab = resume(after_sessions(before))
+  tab.click("Minutes")
+  if picked > 0 { tab.click("Session {picked}") }
+  tab.store(:local, "term", json.encode(Saved { game: after_sessions(after) }))
+  pages = ["The book is blank.", "Resolved: Survey", "Resolved: Soil Beds", "Resolved: Bridge"]
+  expect tab.has_text(css("dialog"), pages[if 0 < picked <= after { picked } else { after }])
 }
