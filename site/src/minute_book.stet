@@ -10,19 +10,20 @@ pub data Line { seat: Int, name: Text }
 pub Line is fields.Fields
 
 pub view MinuteBook(history: [Minutes]) {
-  var chosen: Int = history.size
+  var chosen: Int? = none
+  live shown = min(@chosen else history.size, Int(history.size))
 
-  if history.get(@chosen - 1) is some(minutes) {
+  if history.get(@shown - 1) is some(minutes) {
     <tabs.Tabs
       id="sessions"
       aria-label="Sessions"
       items={List.filled_by(history.size, i => Int(i) + 1)}
-      selected={@chosen}
+      selected={@shown}
       on.select={@chosen = value}
     >
       view label(session) { "Session {session}" }
     </tabs.Tabs>
-    <tabs.Panel id="sessions"><Entry key={@chosen} minutes={minutes}/></tabs.Panel>
+    <tabs.Panel id="sessions"><Entry key={@shown} minutes={minutes}/></tabs.Panel>
   } else {
     <p>
       "The book is blank. After each session, every vote and every true ranking is written here."
