@@ -138,6 +138,16 @@ pub fn Game.outcome(self) -> Minutes {
 
 // The session as the clerk expects it to go, knowing only what the Chair does.
 pub fn forecast(council: Council, sounded: [Member], agenda: Agenda) -> Minutes {
+  // It's right about whoever was sounded out, and gives away nobody else's secret.
+  claim result.agenda == agenda
+  claim every seat, mind in council {
+    if sounded.has(mind.member) {
+      result.rankings[seat] == mind.rank(agenda.available())
+    } else {
+      result.rankings[seat] == Mind { ..mind, secret: none }.rank(agenda.available())
+    }
+  }
+
   hold_session(agenda, rankings_of(as_known(council, sounded), agenda))
 }
 

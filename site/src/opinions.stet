@@ -122,6 +122,9 @@ proof fn each_seat_counts_once(minds: [Mind], rankings: [Ranking], a: Proposal, 
 // The council as the Chair knows it, with no secrets but those of the members who were sounded out.
 pub fn as_known(council: Council, sounded: [Member]) -> Council {
   claim every mind in result { mind.secret is none or sounded.has(mind.member) }
+  claim every seat, mind in council {
+    result[seat] == if sounded.has(mind.member) { mind } else { Mind { ..mind, secret: none } }
+  }
 
   council.map(mind => Mind {
     ..mind,
@@ -154,6 +157,7 @@ pub proof fn any_opener_has_a_rival(council: Council, paper: [Proposal], agenda:
 // agree in public, and only their secrets divide them.
 pub fn council_for(seed: Int, town: Town, coming: Trouble) -> Council {
   claim can_beat_each(result, Agenda(town.docket(coming)).order)
+  claim every seat, mind in result { Int(mind.member) == seat }
 
   var rng = random.stream(seed, 1 + town.seasons.size)
   agenda = Agenda(town.docket(coming))

@@ -42,6 +42,8 @@ pub fn Division.proposal(self, side: Side) -> Proposal {
 pub fn Division.vote_of(self, member: Member) -> Side { @votes[Int(member)] }
 
 pub fn Division.voters(self, side: Side) -> List<Member> {
+  claim every member: Member { result.has(member) == (@votes[Int(member)] == side) }
+
   Member.all.filter(member => @vote_of(member) == side)
 }
 
