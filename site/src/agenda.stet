@@ -128,10 +128,27 @@ pub fn Agenda.partners(self, measure: Measure) -> List<Measure> {
   Measure.all.filter(other => @allows(:bundle(measure, other)))
 }
 
+// Whether a change that's allowed has been made, and one that isn't has altered nothing.
+pub spec fn Agenda.results_from(self, before: Agenda, change: Change) -> Bool {
+  if not before.allows(change) { return identical(self, before) }
+  match change {
+    :reorder(proposal, position) => @order.get(position) == proposal and @drawer == before.drawer
+    :shelve(proposal) => @drawer == before.drawer + [proposal]
+    :restore(proposal) => @order == before.order + [proposal]
+    :bundle(a, b) =>
+      (@order.has(:bundle(a, b)) or @order.has(:bundle(b, a))) and @drawer == before.drawer
+    :split(proposal) => proposal is :bundle(a, b)
+      and @order.has(:single(a))
+      and @order.has(:single(b))
+      and @drawer == before.drawer
+  }
+}
+
 pub fn Agenda.apply(edit self, change: Change) {
   // The Chair can't invent a measure, lose one or list one twice.
   claim every measure: Measure { @mentions(measure) == old @mentions(measure) }
-  claim old @allows(change) or identical(self, old self)
+  claim @results_from(old self, change)
+  claim if change is :reorder(_, _) and (old self).is_plain() { @is_plain() }
 
   if not @allows(change) { return }
   match change {

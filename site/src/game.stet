@@ -76,6 +76,9 @@ pub spec fn is_due_after(history: [Minutes], measure: Measure, coming: Trouble) 
 }
 
 pub fn Game.new(seed: Int, aim: Cause) -> Game {
+  claim result.seed == seed and result.aim == aim
+  claim result.history.is_empty() and result.stage is :planning
+
   Game { seed, aim, agenda: clerks_draft(seed, []) }
 }
 
@@ -212,6 +215,15 @@ pub fn Game.play(edit self, move: Move) {
   // The paper is fixed once the vote is called, and the town's luck and the Chair's aim always are.
   claim @stage is :planning or @agenda == old @agenda
   claim @seed == old @seed and @aim == old @aim
+
+  // Until then, the paper changes as the Chair asks, and not when a member is sounded out.
+  claim if old @stage is :planning {
+    if move is :arrange(change) {
+      @agenda.results_from(old @agenda, change)
+    } else {
+      @agenda == old @agenda
+    }
+  }
 
   match move {
     :arrange(change) => if @stage is :planning { @agenda.apply(change) }
