@@ -1,7 +1,7 @@
 // What the members want in a given session, and how that becomes a ranking.
 import random { Rng }
 import ./agenda { Agenda }
-import ./measures { Cause, Measure, Proposal, numbers_are_unique }
+import ./measures { Cause, Measure, Proposal }
 import ./members { Member, majority, seats }
 import ./town { Season, Town }
 import ./troubles { Trouble, dreaded_by }
@@ -68,11 +68,6 @@ proof fn the_earlier_is_preferred(mind: Mind, ranking: [Proposal], a: Proposal, 
   }
 
   claim prefers(ranking, a, b) == mind.would_trade(b, a)
-
-  numbers_are_unique(a, b)
-  if ranking.find(a) is some(i) and ranking.find(b) is some(j) {
-    prove prefers(ranking, a, b) == (i < j)
-  }
 }
 
 pub spec fn Mind.would_trade(self, held: Proposal, rival: Proposal) -> Bool {

@@ -4,7 +4,7 @@ import ./game { Game, is_due_after, is_lawful, is_over }
 import ./measures { Cause, Measure }
 import ./minutes { a_beatable_opener_loses }
 import ./opinions { any_opener_has_a_rival, council_for, rankings_of }
-import ./town { has_passed }
+import ./town { Town, has_passed }
 import ./troubles { almanac }
 import ./voting { support }
 
@@ -63,6 +63,15 @@ pub proof fn a_fate_is_a_finished_cause(game: Game, cause: Cause) {
   }
 }
 
+proof fn the_paper_has_the_docket(game: Game, town: Town) {
+  require game.stage is :planning | :voting(_)
+  require every measure: Measure { town.has(measure) == has_passed(game.history, measure) }
+  claim every measure: Measure {
+    game.agenda.mentions(measure)
+      == Int(town.is_due(measure, almanac(game.seed)[game.history.size]))
+  }
+}
+
 // With nothing bundled or shelved, order alone can change the winner: the Chair calls it first.
 pub proof fn whatever_is_called_first_loses(game: Game) {
   require game.stage is :planning | :voting(_)
@@ -74,7 +83,7 @@ pub proof fn whatever_is_called_first_loses(game: Game) {
     (town, coming) = (game.town(), almanac(game.seed)[game.history.size])
     council = council_for(game.seed, town, coming)
     plain = Agenda(town.docket(coming))
-    prove every measure: Measure { plain.mentions(measure) == game.agenda.mentions(measure) }
+    the_paper_has_the_docket(game, town)
     plain_papers_agree(game.agenda, plain)
     any_opener_has_a_rival(council, plain.order, game.agenda)
     prove minutes.rankings == rankings_of(council, game.agenda)
