@@ -1,6 +1,9 @@
+import codec
+import sha256
 import ./chairs { bully, meddle, played, scheme }
 import ./measures { Measure, Proposal }
 import ./opinions { Mind }
+import ./speech
 
 // How many of 30 games ended with the Chair thanked and their aim achieved, and how many noticed.
 fn record(prepare: fn(edit Game)) -> (Int, Int) {
@@ -107,4 +110,31 @@ test "order matters late in a term, as well as early" {
 
 test "order matters even in a town whose council hardly ever looks divided in public" {
   expect order_matters(openings(24)[3])
+}
+
+// Sums up every save of 90 terms, with the stones and the ending at each.
+fn fingerprint(prepare: fn(edit Game)) -> Text {
+  var hash = sha256.Sha256()
+  for seed in 0..90 {
+    var game = Game(seed, Cause.all[seed % 3])
+    while game.stage != :farewell {
+      if game.stage is :planning { prepare(edit game) }
+      game.play(:proceed)
+      hash.add(json.encode(game))
+      hash.add(json.encode(jar.stones_after(game.history)))
+      hash.add(game.ending()?.name else "")
+    }
+
+    hash.add(speech.legacy_of(game).title + speech.paragraphs(game).join(" "))
+  }
+
+  codec.hex(hash.digest()[..8])
+}
+
+// These were taken from the last release that had no standing orders.
+test "a Chair who never concedes gets the same saves, votes, stones and ending as ever" {
+  set_time_limit(2m)
+  expect fingerprint((edit _) => {}) == "ddf0591b1688f3da"
+  expect fingerprint((edit game) => meddle(edit game)) == "2f530eef9420cee7"
+  expect fingerprint((edit game) => bully(edit game)) == "f696d3ebf77e93a7"
 }

@@ -19,6 +19,20 @@ test "games that the first release saved still open" with test_tabs {
   expect tab.is_visible("On the Removal of the Chair")
 }
 
+// The last release with no standing orders wrote these, after five sessions that filled the jar.
+const old_full_jar: Str = embed "saves/full_jar.json"
+const old_full_jar_removed: Str = embed "saves/full_jar_removed.json"
+
+test "games that were saved before there were standing orders still open" with test_tabs {
+  tab = open_tab("/")
+  tab.store(:local, "term", old_full_jar)
+  tab.reload()
+  expect tab.texts(css(".suspicion dd")) == ["7 of 7"]
+  tab.store(:local, "term", old_full_jar_removed)
+  tab.reload()
+  expect tab.is_visible("On the Removal of the Chair")
+}
+
 test "an honest game reads back at every stage" (seed: u32, aim: Cause) {
   var game = Game(seed, aim)
   while game.stage != :farewell {
