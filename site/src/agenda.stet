@@ -52,6 +52,11 @@ pub spec fn Agenda.mentions(self, measure: Measure) -> Int {
     + @drawer.sum(proposal => times_in(proposal, measure))
 }
 
+// Whether there's a bundle, on the paper or in the drawer.
+pub fn Agenda.has_bundle(self) -> Bool {
+  @order.any(it => it is :bundle(_, _)) or @drawer.any(it => it is :bundle(_, _))
+}
+
 // Whether nothing is shelved or bundled.
 pub spec fn Agenda.is_plain(self) -> Bool {
   @drawer.is_empty() and every proposal in @order { proposal is not :bundle(_, _) }
@@ -149,6 +154,10 @@ pub fn Agenda.apply(edit self, change: Change) {
   claim every measure: Measure { @mentions(measure) == old @mentions(measure) }
   claim @results_from(old self, change)
   claim if change is :reorder(_, _) and (old self).is_plain() { @is_plain() }
+
+  // There's only one way to make a bundle, and one to put something in the drawer.
+  claim if @has_bundle() { (old self).has_bundle() or change is :bundle(_, _) }
+  claim if not @drawer.is_empty() { not (old @drawer).is_empty() or change is :shelve(_) }
 
   if not @allows(change) { return }
   match change {

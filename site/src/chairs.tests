@@ -18,6 +18,18 @@ pub fn played(seed: Int, aim: Cause, prepare: fn(edit Game)) -> Game {
   game
 }
 
+// Takes the session's votes, and stops at its result.
+pub fn declare(edit game: Game) {
+  while game.stage != :aftermath { game.play(:proceed) }
+}
+
+// Concedes one of the orders on offer, or carries on without, at random.
+pub fn yield_sometimes(edit game: Game) {
+  var rng = random.stream(game.seed, 200 + game.session())
+  offers = game.offers()
+  if offers.get(rng.below(offers.size + 1)) is some(order) { game.play(:concede(order)) }
+}
+
 fn serves(proposal: Proposal, aim: Cause) -> Bool {
   proposal.measures().any(measure => measure.cause == aim)
 }

@@ -1,11 +1,13 @@
 // A whole term of office, from the first session to the last word.
 import json { Json }
 import ./agenda { Agenda, Change }
+import ./concessions { has_conceded, keeps_orders, may_concede, offers_after }
 import ./jar
 import ./measures { Cause, Measure }
 import ./members { Member }
 import ./minutes { Minutes, hold_session, sessions }
 import ./opinions { Council, Mind, as_known, council_for, rankings_of }
+import ./standing_orders { StandingOrder }
 import ./town { Town, has_passed, is_settled, town_after, works_after }
 import ./troubles { Trouble, almanac }
 
@@ -14,7 +16,7 @@ pub const soundings = 3
 // `shown` is how many of the session's votes the player has seen.
 pub type Stage = planning | voting(shown: Size) | aftermath | farewell
 pub type Ending = noticed | thanked
-pub type Move = arrange(Change) | sound_out(Member) | proceed
+pub type Move = arrange(Change) | sound_out(Member) | concede(StandingOrder) | proceed
 
 pub type Game {
   pub readonly seed: Int,
@@ -39,10 +41,19 @@ pub type Game {
     :aftermath | :farewell => @agenda == @history[@history.size - 1].agenda
   }
   claim if @stage is :farewell { ending_after(@history) is not none }
+  // Each concession was on offer, and nobody was sounded out against an order.
+  claim every session, minutes in @history {
+    if minutes.concession is some(order) { may_concede(@history[..session], minutes, order) }
+  }
+  claim @sounded.is_empty() or match @stage {
+    :planning | :voting(_) => not has_conceded(@history, :no_quiet_words)
+    :aftermath | :farewell => not has_conceded(@history[..@history.size - 1], :no_quiet_words)
+  }
 
-// Whether the term is still running, and the agenda has just the business that's due, once each.
+// Whether the term is still running, and the agenda keeps to the standing orders and has just the
+// business that's due, once each.
 pub spec fn is_lawful(earlier: [Minutes], coming: Trouble, agenda: Agenda) -> Bool {
-  not is_over(earlier) and every measure: Measure {
+  not is_over(earlier) and keeps_orders(earlier, agenda) and every measure: Measure {
     agenda.mentions(measure) == Int(is_due_after(earlier, measure, coming))
   }
 }
@@ -54,6 +65,7 @@ fn is_in_order(seed: Int, earlier: [Minutes], agenda: Agenda) -> Bool {
 
   earlier.size < sessions
     and ending_after(earlier) is none
+    and keeps_orders(earlier, agenda)
     and agenda.covers(docket_after(seed, earlier))
 }
 
@@ -82,14 +94,15 @@ pub fn Game.new(seed: Int, aim: Cause) -> Game {
   Game { seed, aim, agenda: clerks_draft(seed, []) }
 }
 
-// The agenda that the Chair is handed. In every other session, two measures arrive bundled.
+// The agenda that the Chair is handed. In every other session, two measures arrive bundled,
+// unless a standing order forbids it.
 fn clerks_draft(seed: Int, history: [Minutes]) -> Agenda {
   claim is_over(history) or is_lawful(history, almanac(seed)[history.size], result)
 
   coming = almanac(seed)[history.size]
   docket = docket_after(seed, history)
   var agenda = Agenda(docket)
-  if history.size % 2 == 1 {
+  if history.size % 2 == 1 and not has_conceded(history, :one_question) {
     agenda.apply(:bundle(docket[Int(coming) % Cause.all.size], coming.comfort))
   }
 
@@ -154,11 +167,12 @@ pub fn forecast(council: Council, sounded: [Member], agenda: Agenda) -> Minutes 
   hold_session(agenda, rankings_of(as_known(council, sounded), agenda))
 }
 
-// A term ends with a seventh stone, a final step or a sixth session.
+// A term ends when the Chair moves on from a seventh stone, a final step or a sixth session.
 pub spec fn is_over(history: [Minutes]) -> Bool {
   jar.all_grudges(history) >= 7 or is_settled(history) or history.size >= 6
 }
 
+// How the term ends if the Chair moves on now. Until then, a concession may still save it.
 pub fn Game.ending(self) -> Ending? {
   // Nobody is thrown out who was never accused.
   claim if result == Ending.noticed {
@@ -185,6 +199,25 @@ fn ending_after(history: [Minutes]) -> Ending? {
   none
 }
 
+// The standing orders that the Chair could concede now.
+pub fn Game.offers(self) -> List<StandingOrder> {
+  claim every order: StandingOrder { result.has(order) == @is_offering(order) }
+
+  if @stage is not :aftermath { return [] }
+  offers_after(@history[..@history.size - 1], @history[@history.size - 1])
+}
+
+pub spec fn Game.is_offering(self, order: StandingOrder) -> Bool {
+  @stage is :aftermath
+    and @history[@history.size - 1].concession is none
+    and may_concede(@history[..@history.size - 1], @history[@history.size - 1], order)
+}
+
+// Whether a standing order binds the current session.
+pub fn Game.is_bound_by(self, order: StandingOrder) -> Bool {
+  has_conceded(@history[..@session() - 1], order)
+}
+
 // Whether every one of the session's votes has been taken, so that the result is next.
 pub spec fn Game.awaits_declaration(self) -> Bool {
   @stage is :voting(shown) and shown == @agenda.order.size - 1
@@ -192,8 +225,15 @@ pub spec fn Game.awaits_declaration(self) -> Bool {
 
 // A move that doesn't suit the moment does nothing.
 pub fn Game.play(edit self, move: Move) {
-  // Minutes are never rewritten, and new ones come from the members' rankings at that moment.
-  claim @history == old @history or @history == old @history + [(old self).outcome()]
+  // An order that's on offer is noted in the latest minutes. Nothing else in them is ever
+  // rewritten, and new ones come from the members' rankings at that moment.
+  claim if move is :concede(order) and (old self).is_offering(order) {
+    last = (old @history).size - 1
+    @history[..last] == (old @history)[..last]
+      and @history[last].adds_concession((old @history)[last], order)
+  } else {
+    @history == old @history or @history == old @history + [(old self).outcome()]
+  }
 
   // A declared result always reaches the minutes, and no other move adds to them.
   claim @history.size
@@ -216,9 +256,11 @@ pub fn Game.play(edit self, move: Move) {
   claim @stage is :planning or @agenda == old @agenda
   claim @seed == old @seed and @aim == old @aim
 
-  // Until then, the paper changes as the Chair asks, and not when a member is sounded out.
+  // Until then, the paper changes as the Chair asks, if no order forbids it, and at no other time.
   claim if old @stage is :planning {
-    if move is :arrange(change) {
+    if move is :arrange(change)
+        and not (change is :shelve(_) and has_conceded(@history, :open_drawer))
+        and not (change is :bundle(_, _) and has_conceded(@history, :one_question)) {
       @agenda.results_from(old @agenda, change)
     } else {
       @agenda == old @agenda
@@ -226,13 +268,21 @@ pub fn Game.play(edit self, move: Move) {
   }
 
   match move {
-    :arrange(change) => if @stage is :planning { @agenda.apply(change) }
+    :arrange(change) => if @allows(change) { @agenda.apply(change) }
     :sound_out(member) => if @can_sound_out(member) { @sounded.push(member) }
+    :concede(order) => if @offers().has(order) { @history[@history.size - 1].concede(order) }
     :proceed => @proceed()
   }
 }
 
+pub fn Game.allows(self, change: Change) -> Bool {
+  if change is :shelve(_) and @is_bound_by(:open_drawer) { return false }
+  if change is :bundle(_, _) and @is_bound_by(:one_question) { return false }
+  @stage is :planning and @agenda.allows(change)
+}
+
 pub fn Game.can_sound_out(self, member: Member) -> Bool {
+  if @is_bound_by(:no_quiet_words) { return false }
   @stage is :planning and @sounded.size < soundings and not @sounded.has(member)
 }
 

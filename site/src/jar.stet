@@ -5,13 +5,15 @@ import ./minutes { Minutes, sessions }
 // With this many stones in the jar, the council has noticed the Chair's methods.
 pub const capacity = 7
 
-// How many times a member has been wronged since their first choice last passed.
+// How many times a member has been wronged since their first choice last passed, leaving out the
+// sessions that ended in a concession.
 pub spec fn grudges(history: [Minutes], member: Member) -> Int {
   claim 0 <= result <= history.count(minutes => minutes.has_wronged(member))
 
   latest = history.last() else return 0
   if latest.rankings[Int(member)].first() == latest.winner { return 0 }
-  grudges(history[..history.size - 1], member) + Int(latest.has_wronged(member))
+  grudges(history[..history.size - 1], member)
+    + Int(latest.has_wronged(member) and latest.concession is none)
 }
 
 pub spec fn all_grudges(history: [Minutes]) -> Int {
@@ -45,7 +47,8 @@ pub fn stones_after(history: [Minutes]) -> List<Member> {
   stones
 }
 
-// Those who got their way take their stones out, and each accuser puts one in.
+// Those who got their way take their stones out, and each accuser puts one in. If the Chair then
+// concedes an order, the accusers take those back.
 fn pass_the_jar(edit stones: List<Member>, minutes: Minutes) {
   require stones.size <= seats * sessions
   claim every member: Member {
@@ -53,7 +56,8 @@ fn pass_the_jar(edit stones: List<Member>, minutes: Minutes) {
       == if minutes.first_choice(member) == minutes.winner {
         0
       } else {
-        (old stones).count(owner => owner == member) + Int(minutes.has_wronged(member))
+        (old stones).count(owner => owner == member)
+          + Int(minutes.has_wronged(member) and minutes.concession is none)
       }
   }
 
@@ -70,6 +74,7 @@ fn pass_the_jar(edit stones: List<Member>, minutes: Minutes) {
       }
   }
 
+  if minutes.concession is not none { return }
   spec kept = stones
   accusations = minutes.accusations()
   for at, accusation in accusations {

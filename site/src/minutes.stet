@@ -3,6 +3,7 @@ import json { Json }
 import ./agenda { Agenda }
 import ./measures { Proposal }
 import ./members { Member, majority }
+import ./standing_orders { StandingOrder }
 import ./voting { Division, Rankings, prefers, support, vote_in_order }
 
 // The most sessions that a term can have.
@@ -16,6 +17,7 @@ pub type Minutes {
   pub readonly rankings: Rankings,
   pub readonly divisions: List<Division>,
   pub readonly winner: Proposal,
+  pub readonly concession: StandingOrder? = none,
 }
   // Each member ranks all that was available, and nothing else.
   claim every ranking in @rankings { @agenda.is_ranked_by(ranking) }
@@ -32,13 +34,28 @@ pub type Minutes {
 
 pub fn hold_session(agenda: Agenda, rankings: Rankings) -> Minutes {
   proved require every ranking in rankings { agenda.is_ranked_by(ranking) }
-  claim result.agenda == agenda and result.rankings == rankings
+  claim result.agenda == agenda and result.rankings == rankings and result.concession is none
 
   // Nothing passes that wasn't put to the council.
   claim agenda.order.has(result.winner)
 
   divisions = vote_in_order(rankings, agenda.order)
   Minutes { agenda, rankings, winner: divisions[divisions.size - 1].winner(), divisions }
+}
+
+pub fn Minutes.concede(edit self, order: StandingOrder) {
+  claim @adds_concession(old self, order)
+
+  @concession = order
+}
+
+// Whether these minutes are the same as those before, apart from an order that's been conceded.
+pub spec fn Minutes.adds_concession(self, before: Minutes, order: StandingOrder) -> Bool {
+  @concession == order
+    and @agenda == before.agenda
+    and @rankings == before.rankings
+    and @divisions == before.divisions
+    and @winner == before.winner
 }
 
 // The Chair can sink any proposal that a majority would trade for another, by calling it first.

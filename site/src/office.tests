@@ -1,7 +1,8 @@
 import test_tabs { css, open_tab, role, wait }
 import ./agenda { Agenda }
-import ./chairs { bully, meddle, played }
+import ./chairs { bully, declare, meddle, played, yield_sometimes }
 import ./game { Stage }
+import ./standing_orders { StandingOrder }
 import ./troubles { almanac }
 import ./visits { first_session, order_in, proceed, vote_through }
 
@@ -40,6 +41,19 @@ test "an honest game reads back at every stage" (seed: u32, aim: Cause) {
     game.play(:proceed)
     expect json.try_decode<Saved>(json.encode(Saved { game })) == Saved { game }
   }
+}
+
+test "so does one whose Chair concedes" (seed: u32) {
+  var game = Game(seed, :seal)
+  while game.stage != :farewell {
+    if game.stage is :planning and (seed + game.session()) % 2 == 0 { meddle(edit game) }
+    game.play(:sound_out(:cleo))
+    yield_sometimes(edit game)
+    expect json.try_decode<Saved>(json.encode(Saved { game })) == Saved { game }
+    game.play(:proceed)
+  }
+
+  expect json.try_decode<Saved>(json.encode(Saved { game })) == Saved { game }
 }
 
 // Whether a good save can still be read once some of its text has been replaced.
@@ -107,6 +121,60 @@ test "a save can't open a session after a removal, or after a final step" {
     expect not opens_with(save_of(game), ended, `"stage":"planning","agenda":` + json.encode(next))
     expect opens_with(save_of(game), "farewell", "aftermath")
   }
+}
+
+// The orders that a save could be made to say were conceded when this measure passed.
+fn forgeable(game: Game, passed: Str) -> List<StandingOrder> {
+  winner = `"winner":{"single":"` + passed + `"}`
+  StandingOrder.all.filter(
+    order => opens_with(save_of(game), winner, winner + `,"concession":` + json.encode(order))
+  )
+}
+
+// The game with seed 1, after these moves. `none` takes a session's votes.
+fn after_moves(moves: [Move?]) -> Game {
+  var game = Game(1, :seal)
+  for step in moves {
+    if step is some(move) { game.play(move) } else { declare(edit game) }
+  }
+
+  game
+}
+
+test "a save is refused if it has a concession that wasn't on offer" {
+  shelve = Move.arrange(:shelve(:single(:beds)))
+  split = Move.arrange(:split(:bundle(:nets, :clinic)))
+  twice: List<Move?> = [
+    none,
+    :concede(:open_drawer),
+    :proceed,
+    split,
+    none,
+    :concede(:no_quiet_words),
+  ]
+  expect forgeable(after_moves([none]), "survey") == StandingOrder.all
+  expect forgeable(after_moves([none, :proceed, none]), "beds").is_empty()  // Nobody accused.
+  expect forgeable(after_moves([none, :proceed, shelve, none]), "bridge") == [:open_drawer]
+  expect forgeable(after_moves(twice[..5]), "bridge")
+    == [:one_question, :no_quiet_words, :neutral_clerk]
+  expect forgeable(after_moves(twice + [:proceed, none]), "tramway").is_empty()
+  expect forgeable(played(7, :seal, (edit game) => bully(edit game)), "dome").is_empty()
+  expect forgeable(at_stage(:farewell), "tramway").is_empty()  // It would undo the removal.
+}
+
+test "a save is refused if an order is being broken" {
+  var game = after_moves([none, :proceed, :arrange(:shelve(:single(:beds))), :sound_out(:agda)])
+  stage = each(Stage.planning, :voting(1), :aftermath)
+  while game.stage != stage { game.play(:proceed) }
+  expect forgeable(game, "survey") == [:neutral_clerk]
+}
+
+test "a save is refused if an order was broken in an earlier session, or by a shelved bundle" {
+  shelve = Move.arrange(:shelve(:bundle(:nets, :clinic)))
+  expect forgeable(after_moves([none, :proceed, none, :proceed]), "survey")
+    == [:open_drawer, :no_quiet_words, :neutral_clerk]
+  expect forgeable(after_moves([none, :proceed, shelve, none, :proceed]), "survey")
+    == [:no_quiet_words, :neutral_clerk]
 }
 
 test "a question left open in one tab can't resign a town begun in another" with test_tabs {

@@ -1,0 +1,139 @@
+import ./chairs { bully, declare, meddle, yield_sometimes }
+import ./game { Game, Move }
+import ./jar
+import ./speech
+
+// The game with seed 1, at the result of the last of these untouched sessions.
+fn untouched(count: Int) -> Game {
+  var game = Game(1, :seal)
+  while game.history.size < count { game.play(:proceed) }
+  game
+}
+
+fn stones_in(game: Game) -> List<Member> { jar.stones_after(game.history) }
+
+// The latest winner, and who accused the Chair over it.
+fn result_of(game: Game) -> (Text, List<Member>) {
+  minutes = game.history[game.history.size - 1]
+  (minutes.winner.title(), minutes.accusations().map(accusation => accusation.member))
+}
+
+test "after One Question at a Time, neither the clerk nor the Chair bundles anything" {
+  var game = untouched(1)
+  expect result_of(game) == ("Survey", [:cleo, :dov]) and game.offers() == StandingOrder.all
+  game.play(:concede(:one_question))
+  expect stones_in(game).is_empty() and game.town().has(:survey) and game.offers().is_empty()
+  game.play(:proceed)
+  game.play(:arrange(:bundle(:nets, :beds)))
+  expect game.agenda.order.map(proposal => proposal.title())
+    == ["Do Nothing", "Rock Nets", "Soil Beds", "Bridge", "Infirmary"]
+  declare(edit game)
+  expect result_of(game) == ("Infirmary", [:agda, :bram, :dov, :esme])
+  expect game.offers() == [:open_drawer, :no_quiet_words, :neutral_clerk]
+}
+
+test "after No Quiet Words, nobody is sounded out, and with no accusation there's no offer" {
+  var game = Game(1, :seal)
+  game.play(:sound_out(:hob))
+  declare(edit game)
+  for move in [Move.concede(:no_quiet_words), :proceed, :sound_out(:agda)] { game.play(move) }
+  expect game.sounded.is_empty()
+  declare(edit game)
+  expect result_of(game) == ("Soil Beds", []) and game.offers().is_empty()
+}
+
+test "shelving is answered by The Open Drawer alone, even beside a bundle, and older stones stay" {
+  var game = untouched(1)
+  game.play(:proceed)
+  game.play(:arrange(:shelve(:single(:beds))))
+  declare(edit game)
+  expect result_of(game) == ("Bridge", [:dov, :esme]) and stones_in(game).size == 4
+  expect game.offers() == [:open_drawer]
+  game.play(:concede(:open_drawer))
+  expect stones_in(game) == [:cleo, :dov]
+  game.play(:proceed)
+  for proposal in copy game.agenda.order { game.play(:arrange(:shelve(proposal))) }
+  expect game.agenda.drawer.is_empty()
+}
+
+test "a bundle is answered by One Question at a Time alone, and stays built" {
+  var game = untouched(2)
+  game.play(:proceed)
+  game.play(:arrange(:bundle(:bridge, :baths)))
+  game.play(:arrange(:reorder(:bundle(:bridge, :baths), 3)))
+  declare(edit game)
+  expect result_of(game) == ("Bridge + Bathhouse", [:dov, :esme, :fitz])
+  expect game.offers() == [:one_question]
+  game.play(:concede(:one_question))
+  expect stones_in(game) == [:cleo] and game.town().has(:bridge) and game.town().has(:baths)
+}
+
+test "a concession saves a Chair whose jar is full, but none follows session six" {
+  var game = untouched(5)
+  expect result_of(game) == ("Tramway", [:agda, :dov, :esme, :fitz]) and stones_in(game).size == 7
+  expect game.offers() == StandingOrder.all
+  game.play(:concede(:neutral_clerk))
+  expect stones_in(game) == [:dov, :esme, :fitz]
+  game.play(:proceed)
+  expect game.session() == 6
+  bully(edit game)
+  declare(edit game)
+  expect not result_of(game).1.is_empty() and game.offers().is_empty()
+}
+
+test "a Chair who has moved on from a full jar can't concede" {
+  var game = untouched(5)
+  game.play(:proceed)
+  game.play(:concede(:neutral_clerk))
+  expect speech.legacy_of(game) is :disgraced and stones_in(game).size == 7
+}
+
+test "there's no third concession" {
+  var game = untouched(1)
+  for move in [Move.concede(:open_drawer), :proceed, :arrange(:split(:bundle(:nets, :clinic)))] {
+    game.play(move)
+  }
+
+  declare(edit game)
+  expect result_of(game) == ("Bridge", [:cleo, :dov, :esme, :fitz])
+  expect game.offers() == [:one_question, :no_quiet_words, :neutral_clerk]
+  game.play(:concede(:no_quiet_words))
+  expect stones_in(game).is_empty()
+  game.play(:proceed)
+  declare(edit game)
+  expect result_of(game) == ("Tramway", [:dov, :esme, :fitz])
+  expect stones_in(game).size == 3 and game.offers().is_empty()
+}
+
+test "nothing is offered once a final step has passed" {
+  var game = Game(7, :seal)
+  while not game.town().has(:dome) {
+    if game.stage is :planning { bully(edit game) }
+    game.play(:proceed)
+  }
+
+  expect game.history.size < 6 and not result_of(game).1.is_empty() and game.offers().is_empty()
+}
+
+test "a concession takes out the new stones, and leaves the rest of the term as it was" (
+  seed: u32,
+) {
+  var game = Game(seed, :seal)
+  while game.stage != :farewell {
+    if game.stage is :planning { meddle(edit game) }
+    for order in StandingOrder.all {
+      var after = copy game
+      after.play(:concede(order))
+      if not game.offers().has(order) {
+        expect after == game
+        continue
+      }
+
+      expect stones_in(after) + result_of(game).1 == stones_in(game) and after.ending() is none
+      expect result_of(after) == result_of(game) and after.town() == game.town()
+    }
+
+    yield_sometimes(edit game)
+    game.play(:proceed)
+  }
+}
