@@ -72,6 +72,11 @@ pub view Gazette(game: Game, minutes: Minutes) {
         "Into the jar: a black stone {if @accusers.size > 1 { "each " } else { "" }}from {names_of(@accusers)}."
       </p>
     }
+    if minutes.concession is some(order) {
+      <p class="conceded">
+        "The Chair then conceded {order.title}, and {if @accusers.size > 1 { "those stones were" } else { "that stone was" }} withdrawn. From now on, {order.cost}."
+      </p>
+    }
     if not @forgivers.is_empty() {
       <p class="forgiven">
         "Having got their way, {names_of(@forgivers)} took back every stone that they’d put in the jar."
@@ -79,7 +84,14 @@ pub view Gazette(game: Game, minutes: Minutes) {
     }
     if @accusers.is_empty() { <p>"The Chair was thanked for an impartial evening."</p> }
     if game.ending() == Ending.noticed {
-      <p>"The jar is full. The Chair has been asked to stay behind."</p>
+      <p class="verdict">
+        "The jar is full. "
+        if game.offers().is_empty() {
+          "The Chair has been asked to stay behind."
+        } else {
+          "Only a concession can save the Chair."
+        }
+      </p>
     }
   </article>
 }

@@ -18,6 +18,13 @@ pub fn played(seed: Int, aim: Cause, prepare: fn(edit Game)) -> Game {
   game
 }
 
+// The game with seed 1, at the result of the last of these untouched sessions.
+pub fn untouched(count: Int) -> Game {
+  var game = Game(1, :seal)
+  while game.history.size < count { game.play(:proceed) }
+  game
+}
+
 // Takes the session's votes, and stops at its result.
 pub fn declare(edit game: Game) {
   while game.stage != :aftermath { game.play(:proceed) }

@@ -3,8 +3,9 @@ import icons { Icon }
 import ./aftermath { Gazette, Reactions }
 import ./bench { Bench }
 import ./floor { Floor, Proceedings }
-import ./game { Game, forecast }
+import ./game { Game, Move, forecast }
 import ./gauges { Briefing, Gauges }
+import ./offers { Offers }
 import ./office
 import ./opinions { as_known }
 import ./order_paper { OrderPaper }
@@ -15,6 +16,23 @@ pub view Chamber(game: Game) {
   live known = as_known(game.council(), game.sounded)
   live expected = forecast(@known, game.sounded, game.agenda)
   live outcome = game.history.get(game.session() - 1) else game.outcome()
+  var is_ready = false
+
+  // The pause keeps the second half of a double click from calling a vote, skipping one, conceding
+  // an order or moving on from that.
+  task pause {
+    run while not @is_ready
+
+    await sleep(400ms)
+    @is_ready = true
+  }
+
+  fn commit_to(move: Move) {
+    if not @is_ready { return }
+    @is_ready = false
+    office.play(move)
+    if move is :proceed { Window.scroll_to("top") }
+  }
 
   <main class="chamber">
     <div class="scene">
@@ -30,7 +48,10 @@ pub view Chamber(game: Game) {
           <Bench game={game} known={@known} expected={@expected}/>
         }
         :voting(shown) => <Floor division={@outcome.divisions[shown - 1]}/>
-        :aftermath | :farewell => <Reactions minutes={@outcome}/>
+        :aftermath | :farewell => {
+          <Reactions minutes={@outcome}/>
+          <Offers game={game} minutes={@outcome} on.concede={commit_to(:concede(value))}/>
+        }
       }
     </div>
     <section class="paper light" aria-label="The Chair’s papers" tabindex="-1">
@@ -43,33 +64,12 @@ pub view Chamber(game: Game) {
         />
         :aftermath | :farewell => <Gazette game={game} minutes={@outcome}/>
       }
-      <Gavel game={game}/>
+      // One button moves every stage along, so it keeps the keyboard's focus.
+      <button class="gavel" class.pinned={game.stage is :voting(_)} on.click={commit_to(:proceed)}>
+        <Icon name={icons.gavel}/>{next_step(game)}
+      </button>
     </section>
   </main>
-}
-
-// One button moves every stage along, so it keeps the keyboard's focus.
-view Gavel(game: Game) {
-  var is_ready = false
-
-  // The pause keeps the second half of a double click from calling a vote, or skipping one.
-  task pause {
-    run while not @is_ready
-
-    await sleep(400ms)
-    @is_ready = true
-  }
-
-  fn proceed() {
-    if not @is_ready { return }
-    @is_ready = false
-    office.play(:proceed)
-    Window.scroll_to("top")
-  }
-
-  <button class="gavel" class.pinned={game.stage is :voting(_)} on.click={proceed()}>
-    <Icon name={icons.gavel}/>{next_step(game)}
-  </button>
 }
 
 fn next_step(game: Game) -> Text {

@@ -1,14 +1,7 @@
-import ./chairs { bully, declare, meddle, yield_sometimes }
+import ./chairs { bully, declare, meddle, untouched, yield_sometimes }
 import ./game { Game, Move }
 import ./jar
 import ./speech
-
-// The game with seed 1, at the result of the last of these untouched sessions.
-fn untouched(count: Int) -> Game {
-  var game = Game(1, :seal)
-  while game.history.size < count { game.play(:proceed) }
-  game
-}
 
 fn stones_in(game: Game) -> List<Member> { jar.stones_after(game.history) }
 

@@ -4,7 +4,7 @@ import ./chairs { bully, declare, meddle, played, yield_sometimes }
 import ./game { Stage }
 import ./standing_orders { StandingOrder }
 import ./troubles { almanac }
-import ./visits { first_session, order_in, proceed, vote_through }
+import ./visits { first_session, offers_in, order_in, proceed, resume, vote_through }
 
 // The first release wrote these. Whatever is asked of a save later, they have to go on opening.
 const old_voting: Str = embed "saves/voting.json"
@@ -28,7 +28,7 @@ test "games that were saved before there were standing orders still open" with t
   tab = open_tab("/")
   tab.store(:local, "term", old_full_jar)
   tab.reload()
-  expect tab.texts(css(".suspicion dd")) == ["7 of 7"]
+  expect tab.texts(css(".suspicion dd")) == ["7 of 7"] and offers_in(tab).size == 4
   tab.store(:local, "term", old_full_jar_removed)
   tab.reload()
   expect tab.is_visible("On the Removal of the Chair")
@@ -208,6 +208,7 @@ fn changes_to_the_save() -> List<(Game?, List<Text>)> {
     (at_stage(:planning), ["Resign", "Hand in the gavel"]),
     (at_stage(:voting(1)), ["Next vote"]),
     (at_stage(:aftermath), ["Open session 2"]),
+    (at_stage(:aftermath), ["Concede The Open Drawer"]),
     (at_stage(:farewell), ["Chair another council"]),
   ]
 }
@@ -225,6 +226,24 @@ test "a tab that has fallen behind catches up, and changes nothing that it hadn'
   for label in clicks { proceed(tab, label) }
   expect tab.stored(:local, "term") == save_of(newest)
   expect order_in(tab) == newest.agenda.order.map(proposal => proposal.title())
+}
+
+test "a tab that hasn't seen one concession can't make another" with test_tabs {
+  first = resume(at_stage(:aftermath))
+  second = open_tab("/")
+  wait(500ms)
+
+  // Only a save that's written unheard leaves a tab behind, so the first tab's is played again.
+  proceed(first, "Concede The Open Drawer")
+  conceded = first.stored(:local, "term")
+  second.store(:local, "term", save_of(at_stage(:aftermath)))
+  second.store(:local, "term", conceded, is_heard: false)
+  proceed(second, "Concede No Quiet Words")
+  expect second.stored(:local, "term") == conceded
+  for tab in [first, second] {
+    expect tab.texts(css(".terms b")) == ["You conceded The Open Drawer."]
+    expect offers_in(tab).is_empty()
+  }
 }
 
 test "a game goes on, with a warning, when the browser can't save it" with test_tabs {

@@ -3,6 +3,7 @@ import icons { Icon }
 import extra/sortable { Sortable }
 import widgets/menus { Menu, MenuItem }
 import ./agenda { Agenda, Change }
+import ./concessions { offers_after }
 import ./game { Game }
 import ./jar
 import ./labels { Label }
@@ -134,10 +135,14 @@ view Forecast(history: [Minutes], expected: Minutes) {
     } else {
       <p class="alarm">"You’re accused by {names_of(@accusers)}."</p>
     }
-    if @stones >= jar.capacity {
+    if @stones < jar.capacity {
+      <small class="outlook">"The jar would hold {@stones} of {jar.capacity}."</small>
+    } else if offers_after(history, expected).is_empty() {
       <strong class="alarm outlook">"That would fill the jar, and end your term."</strong>
     } else {
-      <small class="outlook">"The jar would hold {@stones} of {jar.capacity}."</small>
+      <strong class="alarm outlook">
+        "That would fill the jar, but a concession could save you."
+      </strong>
     }
   </div>
 }

@@ -1,6 +1,9 @@
 // The figures here are worked out by hand from the rankings in visits.tests.
 import test_tabs { css }
-import ./visits { first_session, order_in, proceed, vote_through }
+import ./chairs { bully, yield_sometimes }
+import ./game { forecast }
+import ./measures { Cause }
+import ./visits { first_session, order_in, proceed, resume, vote_through }
 
 with test_tabs
 
@@ -64,5 +67,40 @@ test "the clerk warns of an agenda that would fill the jar" {
   proceed(tab, "Open session 2")
   tab.click("Split Scaffold + Infirmary")
   for title in ["Soil Beds", "Survey", "Infirmary"] { tab.click("Shelve {title}") }
-  expect tab.texts(css(".outlook")) == ["That would fill the jar, and end your term."]
+  expect tab.texts(css(".outlook")) == ["That would fill the jar, but a concession could save you."]
+}
+
+// The first game in which the clerk expects a bully to fill the jar, in a session that suits.
+fn facing_a_full_jar(suits: fn(Game, Minutes) -> Bool) -> Game {
+  for seed in 0..500 {
+    var game = Game(seed, Cause.all[seed % 3])
+    while game.stage != :farewell {
+      if game.stage is :planning {
+        var bullied = copy game
+        bully(edit bullied)
+        expected = forecast(game.council(), [], bullied.agenda)
+        is_full = jar.stones_after(game.history + [expected]).size >= 7
+        if is_full and suits(game, expected) { return bullied }
+      }
+
+      yield_sometimes(edit game)
+      game.play(:proceed)
+    }
+  }
+
+  panic("no game had such a session")
+}
+
+test "the clerk says that a full jar would end the term, when no concession could follow" {
+  reasons = each((true, false, false), (false, true, false), (false, false, true))
+  game = facing_a_full_jar(
+    (it, expected) => reasons
+        == (
+          it.session() == 6,
+          expected.winner.measures().any(measure => measure.is_final()),
+          it.history.count(minutes => minutes.concession is not none) == 2,
+        )
+      and not it.is_bound_by(:neutral_clerk)
+  )
+  expect resume(game).texts(css(".outlook")) == ["That would fill the jar, and end your term."]
 }

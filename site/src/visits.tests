@@ -25,6 +25,8 @@ pub fn first_session() -> BrowserTab { resume(Game(1, :seal)) }
 
 pub fn order_in(tab: BrowserTab) -> List<Text> { tab.texts(css(".order .label")) }
 
+pub fn offers_in(tab: BrowserTab) -> List<Text> { tab.texts(css(".offer strong")) }
+
 pub fn proceed(tab: BrowserTab, label: Str) {
   tab.click(label)
   wait(500ms)

@@ -1,0 +1,56 @@
+// Where an accused Chair can trade a power for the stones that were just dropped.
+import ./concessions { max_concessions, orders_after }
+import ./game { Ending, Game }
+import ./jar
+import ./minutes { Minutes }
+import ./standing_orders { StandingOrder }
+
+// `minutes` are the last in the game's history.
+pub view Offers(game: Game, minutes: Minutes, on.concede: StandingOrder) {
+  live offers = game.offers()
+  live left = max_concessions - orders_after(game.history).size
+
+  if minutes.concession is none and @offers.is_empty() { return }
+
+  // This outlasts its buttons, so that the keyboard's focus has somewhere to go.
+  <section class="panel offers" aria-label="Standing orders" tabindex="-1">
+    <p class="terms" role="status">
+      if minutes.concession is some(order) {
+        <b>"You conceded {order.title}."</b>
+        " From session {game.session() + 1}, {order.cost}."
+      } else {
+        <b>"Concede a standing order, and they’ll take those stones back."</b>
+        if game.ending() == Ending.noticed {
+          " Carry on without, and you’ll be removed."
+        } else {
+          " Or carry on without."
+        }
+        " You have {@left.with_noun("concession", "concessions")} left."
+      }
+    </p>
+    <div class="choices">
+      for order in @offers {
+        // The second half of a double click was aimed at whatever was here before.
+        <button
+          class="plain offer"
+          aria-label="Concede {order.title}"
+          aria-describedby="cost-{order.name} jar-{order.name}"
+          on.click={if event.click_count < 2 { on.concede(order) }}
+        >
+          <strong>{order.title}</strong>
+          " "
+          <span id="cost-{order.name}">"For the rest of your term, {order.cost}."</span>
+          " "
+          <small id="jar-{order.name}">
+            "The jar would hold {stones_left(game, order)} of {jar.capacity}."
+          </small>
+        </button>
+      }
+    </div>
+  </section>
+}
+
+fn stones_left(take game: Game, order: StandingOrder) -> Int {
+  game.play(:concede(order))
+  jar.stones_after(game.history).size
+}

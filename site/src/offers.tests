@@ -1,0 +1,106 @@
+import json
+import test_tabs { BrowserTab, css, open_blank_tab, wait }
+import ./chairs { untouched }
+import ./office { Saved }
+import ./visits { first_session, offers_in, proceed, resume, vote_through, works_in }
+
+with test_tabs
+
+fn jar_in(tab: BrowserTab) -> Text? { tab.attribute(css(".suspicion"), "data-tip") }
+
+test "each offer says what it costs, and what the jar would then hold" {
+  tab = resume(untouched(5))
+  expect tab.texts(css(".offer")) == [
+    "The Open Drawer For the rest of your term, nothing can be shelved. The jar would hold 3 of 7.",
+    "One Question at a Time For the rest of your term, nothing can be bundled, even by the clerk. The jar would hold 3 of 7.",
+    "No Quiet Words For the rest of your term, nobody can be sounded out. The jar would hold 3 of 7.",
+    "A Neutral Clerk For the rest of your term, the clerk makes no forecast. The jar would hold 3 of 7.",
+  ]
+}
+
+test "a concession empties the jar of new stones, is reported, and outlasts a reload" {
+  tab = first_session()
+  vote_through(tab)
+  accusations = tab.texts(css(".accusation"))
+  expect tab.has_text(css(".terms"), "Or carry on without. You have 2 concessions left.")
+  proceed(tab, "Concede No Quiet Words")
+  tab.reload()
+  expect tab.texts(css(".suspicion dd")) == ["0 of 7"] and offers_in(tab).is_empty()
+  expect tab.texts(css(".accusation")) == accusations and works_in(tab) == [:survey]
+  expect tab.texts(css(".conceded")) == [
+    "The Chair then conceded No Quiet Words, and those stones were withdrawn. From now on, nobody can be sounded out.",
+  ]
+}
+
+test "a withdrawn stone isn't forgiven again" {
+  tab = resume(untouched(1))
+  proceed(tab, "Concede No Quiet Words")
+  proceed(tab, "Open session 2")
+  vote_through(tab)
+  expect tab.has_text(css(".gazette h2"), "Soil Beds") and tab.is_visible("Nobody cries foul.")
+  expect tab.count(css(".offers, .forgiven, .conceded")) == 0
+}
+
+test "a Chair who shelved is offered one order, which leaves the older stones" {
+  tab = resume(untouched(1))
+  proceed(tab, "Open session 2")
+  tab.click("Shelve Soil Beds")
+  vote_through(tab)
+  expect offers_in(tab) == ["The Open Drawer"] and jar_in(tab) == "Stones from Cleo, Dov, Dov, Esme"
+  proceed(tab, "Concede The Open Drawer")
+  expect jar_in(tab) == "Stones from Cleo, Dov"
+}
+
+test "a full jar isn't called the end while a concession could save the Chair" {
+  tab = resume(untouched(5))
+  expect tab.texts(css(".verdict")) == ["The jar is full. Only a concession can save the Chair."]
+  expect tab.has_text(css(".terms"), "Carry on without, and you’ll be removed.")
+  proceed(tab, "Concede A Neutral Clerk")
+  expect jar_in(tab) == "Stones from Dov, Esme, Fitz" and tab.count(css(".verdict")) == 0
+  proceed(tab, "Open session 6")
+  expect tab.is_visible("Session 6 of 6")
+}
+
+test "an order can be conceded by keyboard, and the gavel is then one Tab away" {
+  tab = first_session()
+  vote_through(tab)
+  tab.focus("Open session 2")
+  for key in ["shift+tab", "shift+tab", each("enter", "space")] { tab.press(key) }
+  expect tab.has_text(css(".terms"), "You conceded No Quiet Words.")
+  expect tab.is_focused(css(".offers"))
+  tab.press("tab")
+  expect tab.is_focused("Open session 2")
+}
+
+// Opens the game with seed 1 on a phone, with one result to declare.
+fn phone_at_the_last_vote() -> BrowserTab {
+  var game = Game(1, :seal)
+  while game.stage != :voting(4) { game.play(:proceed) }
+  tab = open_blank_tab()
+  tab.add_touch_screen()
+  tab.resize(360, 740)
+  tab.visit("/")
+  tab.store(:local, "term", json.encode(Saved { game }))
+  wait(500ms)
+  tab
+}
+
+test "an order can be conceded on a phone, but not by a tap that was meant for the gavel" {
+  tab = phone_at_the_last_vote()
+  tab.tap("Declare the result")
+  tab.tap("Concede The Open Drawer")
+  expect offers_in(tab).size == 4 and not tab.overflows_horizontally(css("html"))
+  wait(500ms)
+  tab.tap("Concede A Neutral Clerk")
+  tab.tap("Open session 2")
+  expect tab.has_text(css(".terms"), "You conceded A Neutral Clerk.")
+}
+
+test "a double click on the gavel never concedes, whatever comes under the pointer" {
+  set_time_limit(2m)
+  tab = phone_at_the_last_vote()
+  tab.resize(360, each(640, 740, 840))
+  tab.double_click("Declare the result")
+  wait(500ms)
+  expect offers_in(tab).size == 4
+}
