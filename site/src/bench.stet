@@ -46,6 +46,10 @@ view Interview(game: Game, mind: Mind, ranking: Ranking) {
       </p>
       if mind.secret is some(secret) {
         <blockquote>"“{voices.confession(@member, secret)}”"</blockquote>
+      } else if game.is_bound_by(:no_quiet_words) {
+        <p class="soundings">
+          "You conceded No Quiet Words, so {@member.title} can’t be sounded out."
+        </p>
       } else {
         <div class="row">
           <button

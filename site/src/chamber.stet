@@ -16,6 +16,7 @@ pub view Chamber(game: Game) {
   live known = as_known(game.council(), game.sounded)
   live expected = forecast(@known, game.sounded, game.agenda)
   live outcome = game.history.get(game.session() - 1) else game.outcome()
+  live has_forecast = not game.is_bound_by(:neutral_clerk)
   var is_ready = false
 
   // The pause keeps the second half of a double click from calling a vote, skipping one, conceding
@@ -38,7 +39,7 @@ pub view Chamber(game: Game) {
     <div class="scene">
       <Panorama
         town={@town}
-        planned={if game.stage is :planning { @expected.winner.measures() } else { [] }}
+        planned={if game.stage is :planning and @has_forecast { @expected.winner.measures() } else { [] }}
         fresh={if game.stage is :aftermath { @outcome.winner.measures() } else { [] }}
       />
       <Gauges game={game} town={@town}/>
@@ -56,10 +57,10 @@ pub view Chamber(game: Game) {
     </div>
     <section class="paper light" aria-label="The Chair’s papers" tabindex="-1">
       match game.stage {
-        :planning => <OrderPaper game={game} expected={@expected}/>
+        :planning => <OrderPaper game={game} expected={if @has_forecast { @expected } else { none }}/>
         :voting(shown) => <Proceedings
           taken={@outcome.divisions[..shown]}
-          expected={@expected.divisions}
+          expected={if @has_forecast { @expected.divisions } else { [] }}
           waiting={game.agenda.order[shown + 1..]}
         />
         :aftermath | :farewell => <Gazette game={game} minutes={@outcome}/>

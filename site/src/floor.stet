@@ -33,7 +33,7 @@ fn standing_place(division: Division, member: Member) -> Int {
   if side is :holder { ahead } else { division.tally(:holder) + 1 + ahead }
 }
 
-// `expected` has the clerk's forecasts, and `waiting` the proposals that are yet to be called.
+// `expected` has the clerk's forecasts, if any, and `waiting` the proposals yet to be called.
 pub view Proceedings(taken: [Division], expected: [Division], waiting: [Proposal]) {
   <h2>"The Council Divides"</h2>
   <ol class="proceedings" aria-live="polite">
@@ -46,7 +46,9 @@ pub view Proceedings(taken: [Division], expected: [Division], waiting: [Proposal
             <small>{names_of(division.voters(side))}</small>
           </p>
         }
-        if expected[i].holder == division.holder and expected[i].winner() != division.winner() {
+        if expected.get(i) is some(guess)
+            and guess.holder == division.holder
+            and guess.winner() != division.winner() {
           <p class="alarm upset">"An upset! The clerk drops his pen."</p>
         }
       </li>

@@ -281,6 +281,11 @@ pub fn Game.allows(self, change: Change) -> Bool {
   @stage is :planning and @agenda.allows(change)
 }
 
+// The measures that the Chair could bundle this one with.
+pub fn Game.partners(self, measure: Measure) -> List<Measure> {
+  @agenda.partners(measure).filter(other => @allows(:bundle(measure, other)))
+}
+
 pub fn Game.can_sound_out(self, member: Member) -> Bool {
   if @is_bound_by(:no_quiet_words) { return false }
   @stage is :planning and @sounded.size < soundings and not @sounded.has(member)

@@ -1,5 +1,6 @@
 // How things stand: each cause's progress, the town's size and the jar of stones.
 import icons { Icon }
+import ./concessions { orders_after }
 import ./game { Game }
 import ./jar
 import ./labels { CauseIcon }
@@ -68,6 +69,7 @@ view Suspicion(stones: [Member]) {
 pub view Briefing(game: Game, town: Town) {
   live built = town.progress(game.aim)
   live converts = game.converts().map(mind => "{mind.member.title} to {mind.banner().verb}")
+  live orders = orders_after(game.history).map(order => "{order.title} ({order.cost})")
 
   <div class="briefing">
     if game.aim.steps().size - @built > sessions - game.history.size {
@@ -91,6 +93,11 @@ pub view Briefing(game: Game, town: Town) {
     if not @converts.is_empty() {
       <p class="converts">
         <Icon name={icons.shuffle}/><b>"Changed sides:"</b> " {listed(@converts)}."
+      </p>
+    }
+    if not @orders.is_empty() {
+      <p class="in-force">
+        <Icon name={icons.scroll_text}/><b>"In force:"</b> " {listed(@orders)}."
       </p>
     }
   </div>

@@ -2,7 +2,7 @@
 import icons { Icon }
 import extra/sortable { Sortable }
 import widgets/menus { Menu, MenuItem }
-import ./agenda { Agenda, Change }
+import ./agenda { Change }
 import ./concessions { offers_after }
 import ./game { Game }
 import ./jar
@@ -14,8 +14,9 @@ import ./office
 import ./prose { names_of }
 import ./voting { Division, Side }
 
-pub view OrderPaper(game: Game, expected: Minutes) {
-  live agenda = expected.agenda
+// A neutral clerk has nothing `expected`.
+pub view OrderPaper(game: Game, expected: Minutes?) {
+  live agenda = game.agenda
 
   <h2>"Order Paper"</h2>
   <p class="hint">
@@ -32,26 +33,26 @@ pub view OrderPaper(game: Game, expected: Minutes) {
     view row(proposal) {
       <div class="motion">
         <Label proposal={proposal}/>
-        <Tools agenda={@agenda} proposal={proposal}/>
+        <Tools game={game} proposal={proposal}/>
         <p class="hint pitch">{proposal.pitch()}</p>
-        if expected.divisions.first_where(it => it.challenger == proposal) is some(division) {
+        if proposal == @agenda.order[0] { <p class="opener">"Takes the floor first."</p> }
+        if expected is some(minutes)
+            and minutes.divisions.first_where(it => it.challenger == proposal) is some(division) {
           <Guess division={division} sounded={game.sounded}/>
-        } else {
-          <p class="opener">"Takes the floor first."</p>
         }
       </div>
     }
   </Sortable>
-  if not @agenda.drawer.is_empty() { <Drawer agenda={@agenda}/> }
-  <Forecast history={game.history} expected={expected}/>
+  if not @agenda.drawer.is_empty() { <Drawer game={game}/> }
+  if expected is some(minutes) { <Forecast history={game.history} expected={minutes}/> }
 }
 
-view Tools(agenda: Agenda, proposal: Proposal) {
+view Tools(game: Game, proposal: Proposal) {
   <div class="tools">
-    if proposal is :single(measure) and not agenda.partners(measure).is_empty() {
+    if proposal is :single(measure) and not game.partners(measure).is_empty() {
       <Menu class="tool" aria-label="Bundle {measure.title}">
         view label() { "Bundle" }
-        for partner in agenda.partners(measure) {
+        for partner in game.partners(measure) {
           <MenuItem on.click={office.play(:arrange(:bundle(measure, partner)))}>
             "with {partner.title}"
           </MenuItem>
@@ -66,14 +67,14 @@ view Tools(agenda: Agenda, proposal: Proposal) {
         <Icon name={icons.flag}/>" Final"
       </small>
     }
-    <Tool agenda={agenda} change={:split(proposal)} verb="Split" proposal={proposal}/>
-    <Tool agenda={agenda} change={:shelve(proposal)} verb="Shelve" proposal={proposal}/>
-    <Tool agenda={agenda} change={:restore(proposal)} verb="Restore" proposal={proposal}/>
+    <Tool game={game} change={:split(proposal)} verb="Split" proposal={proposal}/>
+    <Tool game={game} change={:shelve(proposal)} verb="Shelve" proposal={proposal}/>
+    <Tool game={game} change={:restore(proposal)} verb="Restore" proposal={proposal}/>
   </div>
 }
 
-view Tool(agenda: Agenda, change: Change, verb: Str, proposal: Proposal) {
-  if agenda.allows(change) {
+view Tool(game: Game, change: Change, verb: Str, proposal: Proposal) {
+  if game.allows(change) {
     <button
       class="tool"
       aria-label="{verb} {proposal.title()}"
@@ -112,12 +113,12 @@ view Guess(division: Division, sounded: [Member]) {
   </div>
 }
 
-view Drawer(agenda: Agenda) {
+view Drawer(game: Game) {
   <div class="drawer">
     <h3 class="eyebrow">"In your drawer, but not forgotten"</h3>
-    for proposal in agenda.drawer key proposal.number() {
+    for proposal in game.agenda.drawer key proposal.number() {
       <div class="motion">
-        <Label proposal={proposal}/><Tools agenda={agenda} proposal={proposal}/>
+        <Label proposal={proposal}/><Tools game={game} proposal={proposal}/>
       </div>
     }
   </div>

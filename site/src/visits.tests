@@ -1,9 +1,11 @@
 // Steps that the page tests share.
 import json
 import test_tabs { BrowserTab, css, open_tab, role, wait }
+import ./chairs { untouched }
 import ./game { Game }
 import ./measures { Measure }
 import ./office { Saved }
+import ./standing_orders { StandingOrder }
 
 // Opens the page on a saved game.
 pub fn resume(game: Game) -> BrowserTab {
@@ -22,6 +24,14 @@ pub fn resume(game: Game) -> BrowserTab {
 //   public   NBC-S  NCB-S  NBCS-  BS-CN  BCS-N  BSC-N  SNC-B  SCN-B  SNC-B
 //   true     NBC-S  NCBS-  BCS-N  BS-CN  CBS-N  SBC-N  SNC-B  SCNB-  NSC-B
 pub fn first_session() -> BrowserTab { resume(Game(1, :seal)) }
+
+// The second session of that game, once an order has been conceded in the first.
+pub fn bound_by(order: StandingOrder) -> BrowserTab {
+  tab = resume(untouched(1))
+  proceed(tab, "Concede {order.title}")
+  proceed(tab, "Open session 2")
+  tab
+}
 
 pub fn order_in(tab: BrowserTab) -> List<Text> { tab.texts(css(".order .label")) }
 
