@@ -39,7 +39,10 @@ test "resigning asks first" {
 test "the handbook opens and closes" {
   tab = first_session()
   tab.click("How to play")
-  expect tab.has_text(css("dialog"), "At 7 stones you’re out.")
+  expect tab.has_text(css("dialog"), "Move on with 7 stones or more, and you’re out.")
+  expect tab.texts(css("dialog li b"))
+    == ["The Open Drawer:", "One Question at a Time:", "No Quiet Words:", "A Neutral Clerk:"]
+  expect tab.has_text(css("dialog"), "You can concede 2 a term")
   tab.press("escape")
   expect tab.count(css("dialog")) == 0
 }

@@ -1,5 +1,5 @@
 import test_tabs { css }
-import ./chairs { bully, played, scheme }
+import ./chairs { bully, played, scheme, untouched }
 import ./visits { first_session, proceed, resume, vote_through, works_in }
 
 with test_tabs
@@ -73,4 +73,14 @@ test "a Chair who gets their aim unnoticed, and loses nobody, is The Invisible H
   expect tab.has_text(css(".speech"), "We live down the tunnel")
     and tab.has_text(css(".speech"), "not one household gave up")
   expect tab.count(css("[data-expression=pleased]")) == 9
+}
+
+test "a Chair who is saved by A Neutral Clerk has a last session with no forecast and no offer" {
+  tab = resume(untouched(5))
+  for label in ["Concede A Neutral Clerk", "Open session 6"] { proceed(tab, label) }
+  expect tab.count(css(".forecast, .guess, .chalk")) == 0
+  vote_through(tab)
+  expect tab.count(css(".offers")) == 0
+  proceed(tab, "Face the council")
+  expect tab.has_text(css(".speech"), "conceded A Neutral Clerk")
 }

@@ -1,6 +1,8 @@
+import ./concessions { max_concessions }
 import ./game { soundings }
 import ./jar
 import ./minutes { sessions }
+import ./standing_orders { StandingOrder }
 
 pub view Handbook() {
   <dl>
@@ -22,7 +24,19 @@ pub view Handbook() {
     </dd>
     <dt>"Don’t get noticed"</dt>
     <dd>
-      "If a majority preferred a member’s first choice to the winner, that member accuses you, and drops a black stone in the jar. At {jar.capacity} stones you’re out. A member whose first choice passes takes their stones back."
+      "If a majority preferred a member’s first choice to the winner, that member accuses you, and drops a black stone in the jar. Move on with {jar.capacity} stones or more, and you’re out. A member whose first choice passes takes their stones back."
+    </dd>
+    <dt>"Concede a standing order"</dt>
+    <dd>
+      "When you’re accused, you may give up a power before you move on. That session’s accusers take back the stones that they just dropped, even from a full jar, but older stones stay. The order binds from the next session until your term ends, and can’t be taken back."
+      <ul>
+        for order in StandingOrder.all { <li><b>"{order.title}:"</b> " {order.cost}."</li> }
+      </ul>
+      "A neutral clerk chalks nothing on the town and remarks on no upset, but still shows you the members’ rankings."
+    </dd>
+    <dt>"The remedy fits the offense"</dt>
+    <dd>
+      "If anything was shelved, you’re only offered The Open Drawer. Otherwise, if the paper had a bundle, even the clerk’s, you’re only offered One Question at a Time. Otherwise you may pick any order that isn’t in force. You can concede {max_concessions} a term, but none after a final step or the last session. The minute book records what was shelved, who accused you and what you conceded."
     </dd>
     <dt>"Mind the town"</dt>
     <dd>

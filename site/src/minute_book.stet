@@ -5,6 +5,7 @@ import widgets/tabs
 import ./labels { Label }
 import ./members { Member }
 import ./minutes { Minutes }
+import ./prose { listed }
 
 pub data Line { seat: Int, name: Text }
 pub Line is fields.Fields
@@ -43,7 +44,21 @@ view Entry(minutes: Minutes) {
       }
     </ol>
     <p class="resolved">"Resolved: " <Label proposal={minutes.winner}/></p>
+    <Disputes minutes={minutes}/>
     <RollCall minutes={minutes}/>
+  </div>
+}
+
+view Disputes(minutes: Minutes) {
+  live shelved = minutes.agenda.drawer.map(proposal => proposal.title())
+  live charges = minutes.accusations().map(it => "{it.member.title}, for {it.preferred.title()}")
+
+  <div class="disputes">
+    <p>"Shelved: {if @shelved.is_empty() { "nothing" } else { listed(@shelved) }}"</p>
+    <p>"Accused by: {if @charges.is_empty() { "nobody" } else { @charges.join("; ") }}"</p>
+    if minutes.concession is some(order) {
+      <p>"Conceded: {order.title}, so this session’s stones were withdrawn"</p>
+    }
   </div>
 }
 

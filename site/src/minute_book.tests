@@ -2,7 +2,7 @@ import json
 import test_tabs { css, open_tab }
 import ./game { Game }
 import ./office { Saved }
-import ./visits { first_session, proceed, resume, vote_through }
+import ./visits { bound_by, first_session, proceed, resume, vote_through }
 
 with test_tabs
 
@@ -57,4 +57,29 @@ test "an open book shows the session that was picked, if it's still there, and o
   tab.store(:local, "term", json.encode(Saved { game: after_sessions(after) }))
   pages = ["The book is blank.", "Resolved: Survey", "Resolved: Soil Beds", "Resolved: Bridge"]
   expect tab.has_text(css("dialog"), pages[if 0 < picked <= after { picked } else { after }])
+}
+
+test "a concession stays in the book, beside the accusations that it answered" {
+  tab = bound_by(:no_quiet_words)
+  vote_through(tab)
+  tab.reload()
+  tab.click("Minutes")
+  expect tab.texts(css(".disputes p")) == ["Shelved: nothing", "Accused by: nobody"]
+  tab.click("Session 1")
+  expect tab.texts(css(".disputes p")) == [
+    "Shelved: nothing",
+    "Accused by: Cleo, for Soil Beds; Dov, for Soil Beds",
+    "Conceded: No Quiet Words, so this session’s stones were withdrawn",
+  ]
+}
+
+test "the book has what was shelved, and each accuser's own first choice" {
+  tab = first_session()
+  for title in ["Soil Beds", "Survey", "Cistern"] { tab.click("Shelve {title}") }
+  vote_through(tab)
+  tab.click("Minutes")
+  expect tab.texts(css(".disputes p")) == [
+    "Shelved: Soil Beds, Survey and Cistern",
+    "Accused by: Esme, for Cistern; Fitz, for Survey; Gwen, for Survey; Hob, for Survey",
+  ]
 }

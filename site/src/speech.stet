@@ -1,8 +1,9 @@
 // The council's last word, which is written from the minutes.
+import ./concessions { orders_after }
 import ./game { Ending, Game }
 import ./jar
 import ./measures { Cause, Measure }
-import ./prose { works_named }
+import ./prose { listed, works_named }
 import ./town { Town, houses, is_settled }
 
 // How history remembers the Chair.
@@ -42,7 +43,7 @@ pub fn paragraphs(game: Game) -> List<Text> {
   if game.ending() == Ending.noticed {
     return [
       "Chair, the jar is full, and we have done something that no council has done before. We have read the minutes.",
-      charges(game),
+      charges(game) + concessions_of(game),
       "Our votes were our own, and they stand. {achievements(town)} {fate_of(town)}",
       "Leave the gavel on the table. From now on, the order of business will be drawn from Bram’s hat.",
     ]
@@ -51,7 +52,7 @@ pub fn paragraphs(game: Game) -> List<Text> {
   [
     "Friends! When the roof fell in, we were nine people with eleven opinions. Only one among us had none at all.",
     "{achievements(town)} {fate_of(town)}",
-    roll_call(town),
+    roll_call(town) + concessions_of(game),
     "Through it all, our dear Chair merely read out the list, in whatever order it happened to be. Please accept this clock.",
   ]
 }
@@ -69,6 +70,16 @@ fn charges(game: Game) -> Text {
   }
 
   "In {disputed.with_noun("session", "sessions")}, members protested that most of us wanted something else, and they were right.{drawer}"
+}
+
+fn concessions_of(game: Game) -> Text {
+  titles = orders_after(game.history).map(order => Text(order.title))
+  if titles.is_empty() { return "" }
+  if game.ending() == Ending.noticed {
+    return " You conceded {listed(titles)}, and it wasn’t enough."
+  }
+
+  " When tempers rose, our Chair graciously conceded {listed(titles)}."
 }
 
 fn achievements(town: Town) -> Text {

@@ -1,5 +1,6 @@
-import ./chairs { meddle, played }
+import ./chairs { meddle, played, yield_sometimes }
 import ./measures { Measure }
+import ./standing_orders { StandingOrder }
 
 test "the last speech names every work that passed, and no other" (seed: u16, aim: Cause) {
   var game = Game(seed, aim)
@@ -40,4 +41,24 @@ test "the drawer is found to hold what was shelved and hasn't passed since, once
 
   expect charges(term).contains("drawer") == (drawer.size > 0)
   expect drawer.size == 0 or charges(term).contains("found {drawer.size} ")
+}
+
+test "both speeches name every order that was conceded, and no other" {
+  var seen = Set<(Ending?, Int)>()
+  for seed in 0..100 {
+    var game = Game(seed, :seal)
+    while game.stage != :farewell {
+      if game.stage is :planning and seed % 2 == 0 { meddle(edit game) }
+      yield_sometimes(edit game)
+      game.play(:proceed)
+    }
+
+    speech = paragraphs(game).join(" ")
+    conceded = StandingOrder.all.filter(order => game.history.any(it => it.concession == order))
+    expect StandingOrder.all.filter(order => speech.contains(order.title)) == conceded
+    expect speech.contains("conceded") == (conceded.size > 0)
+    seen.add((game.ending(), conceded.size))
+  }
+
+  expect seen.size == 6  // Each speech was made after no concession, one and two.
 }
