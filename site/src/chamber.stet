@@ -39,7 +39,9 @@ pub view Chamber(game: Game) {
     <div class="scene">
       <Panorama
         town={@town}
-        planned={if game.stage is :planning and @has_forecast { @expected.winner.measures() } else { [] }}
+        planned={
+          if game.stage is :planning and @has_forecast { @expected.winner.measures() } else { [] }
+        }
         fresh={if game.stage is :aftermath { @outcome.winner.measures() } else { [] }}
       />
       <Gauges game={game} town={@town}/>
@@ -57,7 +59,10 @@ pub view Chamber(game: Game) {
     </div>
     <section class="paper light" aria-label="The Chair’s papers" tabindex="-1">
       match game.stage {
-        :planning => <OrderPaper game={game} expected={if @has_forecast { @expected } else { none }}/>
+        :planning => <OrderPaper
+          game={game}
+          expected={if @has_forecast { @expected } else { none }}
+        />
         :voting(shown) => <Proceedings
           taken={@outcome.divisions[..shown]}
           expected={if @has_forecast { @expected.divisions } else { [] }}

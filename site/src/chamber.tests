@@ -1,5 +1,5 @@
 // Whole terms are played on the page, and compared with a plain model. That starts from what things
-// are worth to the members, and has its own code for the votes, the jar and the town.
+// are worth to the members, and has its own code for the votes, the jar, the offers and the town.
 import json
 import test_tabs { BrowserTab, css }
 import ./agenda { Agenda }
@@ -10,14 +10,20 @@ import ./news
 import ./office { Saved }
 import ./opinions { Council, Mind }
 import ./prose { names_of }
+import ./standing_orders { StandingOrder }
 import ./town { Season }
 import ./troubles { Trouble, almanac }
-import ./visits { order_in, proceed, resume, works_in }
+import ./visits { offers_in, order_in, proceed, resume, works_in }
 import ./voices
 
 with test_tabs
 
-data Model { built: List<Measure> = [], seasons: List<Season> = [], stones: [Int; 9] = [0; 9] }
+data Model {
+  built: List<Measure> = [],
+  seasons: List<Season> = [],
+  stones: [Int; 9] = [0; 9],
+  orders: List<StandingOrder> = [],
+}
 
 fn Model.is_settled(self) -> Bool { @built.any(work => work is :dome | :gardens | :exodus) }
 fn Model.losses(self) -> Int { @seasons.count(season => season.saved_by is none) }
@@ -36,23 +42,35 @@ fn backers(council: Council, a: Proposal, b: Proposal) -> List<Member> {
 
 test "every screen of a term agrees with a plain model" {
   set_time_limit(6m)
-  seed = each(0..12)
+  seed = each(0..20)  // From 12 on, the Chair concedes.
   var game = Game(seed, Cause.all[seed % 3]), model = Model {}
   tab = resume(game)
   for index, trouble in almanac(seed) {
-    if seed % 2 == 0 { meddle(edit game) } else { scheme(edit game) }
+    if seed % 2 == 0 { meddle(edit game) } else if seed < 12 { scheme(edit game) }
     tab.store(:local, "term", json.encode(Saved { game }))
     expect order_in(tab) == game.agenda.order.map(proposal => proposal.title())
     check_gauges(tab, model)
     check_picture(tab, model)
+    check_powers(tab, game.agenda, model)
     winner = take_votes(tab, game.council(), game.agenda)
-    hear_reactions(tab, game.council(), game.agenda.available(), winner, edit model)
+    accusers = hear_reactions(tab, game.council(), game.agenda.available(), winner, edit model)
     read_news(tab, winner, trouble, edit model)
+    offers = if accusers.is_empty() or index == 5 { [] } else { model.offers(game.agenda) }
+    expect offers_in(tab) == offers.map(order => Text(order.title))
+    expect tab.has_text(css(".gazette"), "stay behind")
+      == (model.stones.sum() >= 7 and offers.is_empty())
+    while game.stage != :aftermath { game.play(:proceed) }
+    if seed >= 12 and not offers.is_empty() and (seed % 3 > 0 or model.stones.sum() >= 7) {
+      order = offers[seed / 2 % offers.size]
+      concede(tab, order, accusers, edit model)
+      game.play(:concede(order))
+    }
+
     check_gauges(tab, model)
     check_picture(tab, model)
     if model.stones.sum() >= 7 or model.is_settled() or index == 5 { break }
     proceed(tab, "Open session {index + 2}")
-    while game.session() == index + 1 { game.play(:proceed) }
+    game.play(:proceed)
   }
 
   proceed(tab, "Face the council")
@@ -60,6 +78,36 @@ test "every screen of a term agrees with a plain model" {
   expect tab.is_visible("On the Removal of the Chair") == (model.stones.sum() >= 7)
   speech = tab.texts(css(".speech")).join("")
   expect Measure.all.all(work => speech.contains(work.title) == model.built.has(work))
+  expect StandingOrder.all.all(order => speech.contains(order.title) == model.orders.has(order))
+}
+
+fn is_bundle(proposal: Proposal) -> Bool { proposal.measures().size > 1 }
+
+// What an accused Chair is offered, before the last session.
+fn Model.offers(self, agenda: Agenda) -> List<StandingOrder> {
+  if @is_settled() or @orders.size == 2 { return [] }
+  if agenda.drawer.size > 0 { return [:open_drawer] }
+  if agenda.order.any(is_bundle) { return [:one_question] }
+  StandingOrder.all.filter(order => not @orders.has(order))
+}
+
+fn concede(tab: BrowserTab, order: StandingOrder, accusers: [Member], edit model: Model) {
+  for member in accusers { model.stones[Int(member)] -= 1 }
+  model.orders.push(order)
+  expect tab.texts(css(".offer small"))
+    .all(it => it == "The jar would hold {model.stones.sum()} of 7.")
+  proceed(tab, "Concede {order.title}")
+  expect offers_in(tab).is_empty() and tab.has_text(css(".conceded"), order.title)
+  expect not tab.has_text(css(".gazette"), "The jar is full.")
+}
+
+fn check_powers(tab: BrowserTab, agenda: Agenda, model: Model) {
+  briefing = tab.texts(css(".briefing")).join("")
+  expect StandingOrder.all.all(order => briefing.contains(order.title) == model.orders.has(order))
+  if model.orders.has(:open_drawer) { expect agenda.drawer.is_empty() }
+  if model.orders.has(:one_question) { expect not agenda.available().any(is_bundle) }
+  expect tab.count(css(".ask")) == Int(not model.orders.has(:no_quiet_words))
+  expect tab.count(css(".forecast")) == Int(not model.orders.has(:neutral_clerk))
 }
 
 // Clicks through a session's votes, and returns the winner.
@@ -102,13 +150,14 @@ fn take_votes(tab: BrowserTab, council: Council, agenda: Agenda) -> Proposal {
   holder
 }
 
+// Returns the accusers.
 fn hear_reactions(
   tab: BrowserTab,
   council: Council,
   available: [Proposal],
   winner: Proposal,
   edit model: Model,
-) {
+) -> List<Member> {
   var protests = List<Text>(), accusers = List<Member>(), forgivers = List<Member>()
   for seat, mind in council {
     favorite = ranking_of(mind, available)[0]
@@ -128,6 +177,7 @@ fn hear_reactions(
   expect tab.is_visible("Nobody cries foul.") == protests.is_empty()
   expect named_in(tab, ".gazette .alarm") == accusers and named_in(tab, ".forgiven") == forgivers
   expect tab.has_text(css(".gazette"), "The jar is full.") == (model.stones.sum() >= 7)
+  accusers
 }
 
 fn named_in(tab: BrowserTab, selector: Str) -> List<Member> {
