@@ -1,10 +1,11 @@
-// The parts of the picture that no vote changes. It's 1200 by 480, with the street at y = 410.
+// The parts of the picture that no vote changes. It's 1440 by 480, with the street at y = 410.
 
-// The tunnel's outline, which runs up through the hole in the roof and down into the chasm.
+// The tunnel's outline, which runs up through the hole in the roof and down into the chasm. Beyond
+// that, it opens out again to leave room for the New Town.
 const hollow =
   "M0 215 Q60 180 140 182 L250 166 L380 170 L470 160 L505 140 L494 118 L512 100 L500 78"
-    + " H700 L690 104 L708 122 L698 142 L740 163 L860 170 L980 192 Q1080 215 1120 268 L1200 292 V410"
-    + " H1092 L1080 440 L1074 480 H1038 L1030 446 L1018 410 H0Z"
+    + " H700 L690 104 L708 122 L698 142 L740 163 L860 170 L980 192 Q1060 208 1096 246"
+    + " Q1140 200 1250 194 Q1380 192 1440 268 V410 H1092 L1080 440 L1074 480 H1038 L1030 446 L1018 410 H0Z"
 
 pub view Cave() {
   <defs>
@@ -12,7 +13,7 @@ pub view Cave() {
       <stop class="zenith"/>
       <stop class="horizon" offset="1"/>
     </linearGradient>
-    <radialGradient id="air" cx="0.5" cy="0.45" r="0.62">
+    <radialGradient id="air" cx="0.42" cy="0.45" r="0.62">
       <stop stop-color="#6b5262"/>
       <stop offset="0.55" stop-color="#3d3047"/>
       <stop offset="1" stop-color="#211b30"/>
@@ -27,25 +28,25 @@ pub view Cave() {
       <stop offset="1" stop-color="#ffc56b" stop-opacity="0"/>
     </radialGradient>
   </defs>
-  <rect width="1200" height="100" fill="url(#sky)"/>
+  <rect width="1440" height="100" fill="url(#sky)"/>
   <circle cx="420" cy="30" r="15" fill="#fffbe8" opacity="0.9"/>
   <g fill="#54476b" opacity="0.4">
-    <path d="M20 95 L150 26 l14 5 l16 -6 L330 95Z M760 90 Q860 46 950 72 T1200 56 V95Z"/>
+    <path d="M20 95 L150 26 l14 5 l16 -6 L330 95Z M760 90 Q860 46 950 72 T1200 56 T1440 60 V95Z"/>
     <path d="M160 20 q-8 -12 10 -13 q12 -9 26 -1 q18 0 12 8 q-30 -2 -48 6" fill="#fff"/>
   </g>
-  <path d="M0 90 Q200 72 500 78 H700 Q950 70 1200 92 V480 H0Z" fill="#17121d"/>
+  <path d="M0 90 Q200 72 500 78 H700 Q950 70 1200 92 Q1320 100 1440 88 V480 H0Z" fill="#17121d"/>
   <g fill="none" stroke-linecap="round">
-    <path d="M0 90 Q200 72 498 78 M702 78 Q950 70 1200 92" stroke="#6f7d4a" stroke-width="5"/>
+    <path d="M0 90 Q200 72 498 78 M702 78 Q950 70 1200 92 Q1320 100 1440 88" stroke="#6f7d4a" stroke-width="5"/>
     <path
-      d="M0 122 Q220 98 600 112 T1200 134 M0 452 Q300 438 600 456 T1200 450"
+      d="M0 122 Q220 98 600 112 T1440 134 M0 452 Q300 438 600 456 T1440 450"
       stroke="#2a1c25"
       stroke-width="10"
     />
-    <path d="M0 158 Q200 128 600 138 T1200 196" stroke="#231a27" stroke-width="6"/>
+    <path d="M0 158 Q200 128 600 138 T1440 176" stroke="#231a27" stroke-width="6"/>
   </g>
   <path d={hollow} fill="url(#air)"/>
   <path
-    d="M0 244 Q300 206 600 222 T1090 270 M0 346 Q400 330 700 338 T1200 352"
+    d="M0 244 Q300 206 600 222 T1090 270 M0 346 Q400 330 700 338 T1440 352"
     fill="none"
     stroke="#fff"
     stroke-width="7"
@@ -53,14 +54,14 @@ pub view Cave() {
   />
   for (x, y, length) in [
     (70, 188, 34), (128, 180, 22), (215, 168, 40), (300, 166, 24), (420, 162, 30), (790, 163, 26),
-    (905, 175, 42), (965, 186, 24), (1045, 208, 44),
+    (905, 175, 42), (965, 186, 24), (1045, 208, 44), (1160, 206, 26), (1372, 214, 30),
   ]
       key x {
     <path d="M{x - 9} {y - 4} L{x} {y + length} L{x + 9} {y - 4}Z" fill="#17121d"/>
   }
   <path d="M0 305 H425 l-18 13 l-120 7 L0 328Z M785 305 H985 l-30 16 l-140 -2Z" fill="#231b2c"/>
   <path
-    d="M0 305 H425 M785 305 H985 M0 411 H1018 M1092 411 H1200"
+    d="M0 305 H425 M785 305 H985 M0 411 H1018 M1092 411 H1440"
     stroke="#6a5668"
     stroke-width="3"
   />

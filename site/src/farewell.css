@@ -4,7 +4,7 @@
   grid-template-columns: 1fr 1.3fr;
   gap: 1.5rem 3rem;
   max-width: 74rem;
-  margin: -2.5% auto 0;
+  margin: -2.1% auto 0;
   padding: 0 1rem 2rem;
 }
 

@@ -4,7 +4,7 @@
   display: grid;
   grid-template-columns: repeat(3, 1fr) auto auto;
   gap: 0.5rem 1.3rem;
-  margin-top: -4.6%;
+  margin-top: -3.9%;
   padding: 0.5rem 1rem;
   border-radius: 10px;
   background: var(--panel);

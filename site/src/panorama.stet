@@ -17,7 +17,7 @@ pub view Panorama(town: Town, planned: [Measure] = [], fresh: [Measure] = []) {
 
   <svg
     class="panorama"
-    viewBox="0 0 1200 480"
+    viewBox="0 0 1440 480"
     role="group"
     aria-label={description(town)}
     data-weather={town.seasons.last()?.trouble.name}

@@ -66,3 +66,13 @@ test "the expected winner is only chalked in" {
   expect Measure.all.filter(it => tab.count(css(".chalk {landmark(it)}")) > 0) == [:survey]
   expect tab.count(css(".work")) == 0
 }
+
+test "the New Town's houses are as large as the old street's, and stand clear of the edge" {
+  tab = town_that(town => town.has(:exodus))
+  tab.resize(1366, 768)
+  picture = tab.bounding_box(css(".panorama"))
+  old_doors = tab.bounding_boxes(css(".old-street .house > [d^='M7 0']"))
+  doors = tab.bounding_boxes(css("[data-work=exodus] .house > [d^='M7 0']"))
+  expect doors.size > 0 and doors.all(door => (door.height - old_doors[0].height).abs() < 0.1)
+  expect doors.all(door => door.x + 100.0 < picture.x + picture.width)
+}

@@ -152,7 +152,7 @@ view Gardens() {
 }
 
 view Survey() {
-  for x in [1008, 1102, 1146, 1190] {
+  for x in [1008, 1102, 1206, 1306] {
     <path d="M{x} 410 V362" stroke={timber} stroke-width="2.5"/>
     <path d="M{x} 370 l-17 6 l17 6Z" fill="#f09a62"/>
     <Lamp x={x} y={360}/>
@@ -167,8 +167,8 @@ view Bridge() {
 }
 
 view Tramway() {
-  <path d="M730 421 H1200" stroke={timber} stroke-width="6" stroke-dasharray="5 9"/>
-  <path d="M730 417 H1200" stroke={stone} stroke-width="2.5"/>
+  <path d="M730 421 H1440" stroke={timber} stroke-width="6" stroke-dasharray="5 9"/>
+  <path d="M730 417 H1440" stroke={stone} stroke-width="2.5"/>
   <g class="tram">
     <path d="M968 394 v-20 h5 v11 h13 v9 M991 394 v-14 h14 v14" fill={timber}/>
     <path d="M962 393 h48 l-5 17 h-38Z" fill="#d9744a"/>
@@ -177,12 +177,11 @@ view Tramway() {
 }
 
 view Exodus() {
-  <path d="M1104 352 H1200" stroke="#6a5668" stroke-width="4"/>
-  <g transform="translate(1108 410) scale(0.7)">
-    for (x, y) in [(4, -85), (70, -85), (10, 0), (74, 0)] key x {
-      <House x={x} y={y} is_lit={true}/>
-    }
-  </g>
+  <path d="M1150 305 H1356 l-26 15 l-150 3Z" fill="#231b2c"/>
+  <path d="M1150 305 H1356" stroke="#6a5668" stroke-width="3"/>
+  for (x, y) in [(1178, 305), (1278, 305), (1124, 410), (1224, 410), (1324, 410)] key x {
+    <House x={x} y={y} is_lit={true}/>
+  }
   for x in [1022, 1043, 1066, 1087] { <Villager x={x}/> }
 }
 
