@@ -69,3 +69,9 @@ dialog :is(td, th) { padding-inline: 0.5rem; background: var(--panel); }
   justify-items: center;
   font: bold clamp(0.7rem, 2.4vw, 1rem) / 1.5 var(--font-heading);
 }
+
+/* A laptop's window is short, so this and each screen's own sheet close up to fit it. */
+@media (min-width: 981px) and (max-height: 860px) {
+  .portrait { max-width: 3.4rem; }
+  .panel { padding-block: 0.5rem; }
+}

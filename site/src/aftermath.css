@@ -19,3 +19,9 @@
 .gazette h2 :global(.label) { line-height: 1.5; }
 .standfirst { font-style: italic; text-align: center; }
 h3 { margin-top: 0.5rem; padding-top: 0.8rem; border-top: 1px solid #cdb88e; font-size: 1.3rem; }
+
+@media (min-width: 981px) and (max-height: 860px) {
+  .reactions { gap: 0.1rem; }
+  .accusation { font-size: 1rem; line-height: 1.2; }
+  .gazette { font-size: 1.05rem; }
+}

@@ -1,5 +1,8 @@
-import test_tabs { css, open_tab }
+import test_tabs { BrowserTab, css, open_tab }
+import ./chairs { bully, meddle, yield_sometimes }
 import ./game { Game, Stage }
+import ./measures { Cause }
+import ./speech { Legacy }
 import ./visits { first_session, order_in, proceed, resume, tips_by_keyboard, vote_through }
 
 with test_tabs
@@ -77,6 +80,72 @@ test "each stage fits a phone" {
     expect not tab.overflows_horizontally(css("html"))
     proceed(tab, step)
   }
+}
+
+// Whether these parts are all there, and in view without scrolling, on a laptop.
+fn fits_a_laptop(tab: BrowserTab, parts: [Str]) -> Bool {
+  tab.resize(1366, 768)
+  parts.all(part => {
+    boxes = tab.bounding_boxes(css(part))
+    boxes.size > 0 and boxes.all(box => box.y >= 0.0 and box.y + box.height <= 768.0)
+  })
+}
+
+// Of all that happens at this stage in 150 terms, the game that scores the most.
+fn fullest(stage: Stage, score: fn(Game) -> Int) -> Game {
+  var seen = List<Game>()
+  for seed in 250..400 {
+    var game = Game(seed, Cause.all[(seed + 1) % 3])
+    loop {
+      if game.stage == stage { seen.push(game) }
+      if game.stage is :farewell { break }
+      if game.stage is :planning and seed % 5 == 0 { bully(edit game) }
+      if game.stage is :planning and seed % 5 == 1 { meddle(edit game) }
+      yield_sometimes(edit game)
+      game.play(:proceed)
+    }
+  }
+
+  seen.max_by(score) else panic("every term has every stage")
+}
+
+test "the first screen fits a laptop" { expect fits_a_laptop(open_tab("/"), [".aim"]) }
+
+test "a ranking of five fits a laptop, under the longest briefing" {
+  set_time_limit(2m)
+  busiest = fullest(:planning, game => {
+    orders = game.history.count(minutes => minutes.concession is not none)
+    100 * game.agenda.order.size + 10 * orders + game.converts().size
+  })
+
+  for game in [Game(1, :seal), busiest] {
+    expect fits_a_laptop(resume(game), [".ranking li:nth-child(5)", ".gavel"])
+  }
+}
+
+test "the offers fit a laptop, under the most accusations" {
+  set_time_limit(2m)
+  count = each(1, 4)
+  game = fullest(:aftermath, it => if it.offers().size == count {
+    it.history[it.history.size - 1].accusations().size
+  } else {
+    0
+  })
+
+  expect fits_a_laptop(resume(game), [".offer", ".gavel"])
+}
+
+test "the last screen fits a laptop, with the longest speech for each title" {
+  set_time_limit(2m)
+  legacy = Legacy.all[each(0..Legacy.all.size)]
+  game = fullest(:farewell, it => if speech.legacy_of(it) == legacy {
+    speech.paragraphs(it).join("").size
+  } else {
+    0
+  })
+
+  expect speech.legacy_of(game) == legacy
+  expect fits_a_laptop(resume(game), [".legacy button", ".speech"])
 }
 
 test "a double click on an aim doesn't land on the gavel that takes its place" {

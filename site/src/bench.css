@@ -54,3 +54,7 @@ blockquote {
 @media (max-width: 620px) {
   .interview { grid-template-columns: 1fr; }
 }
+
+@media (min-width: 981px) and (max-height: 860px) {
+  .ranking { line-height: 1.6; }
+}

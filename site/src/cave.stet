@@ -36,7 +36,11 @@ pub view Cave() {
   </g>
   <path d="M0 90 Q200 72 500 78 H700 Q950 70 1200 92 Q1320 100 1440 88 V480 H0Z" fill="#17121d"/>
   <g fill="none" stroke-linecap="round">
-    <path d="M0 90 Q200 72 498 78 M702 78 Q950 70 1200 92 Q1320 100 1440 88" stroke="#6f7d4a" stroke-width="5"/>
+    <path
+      d="M0 90 Q200 72 498 78 M702 78 Q950 70 1200 92 Q1320 100 1440 88"
+      stroke="#6f7d4a"
+      stroke-width="5"
+    />
     <path
       d="M0 122 Q220 98 600 112 T1440 134 M0 452 Q300 438 600 456 T1440 450"
       stroke="#2a1c25"

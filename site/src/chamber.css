@@ -42,3 +42,8 @@
   .chamber { grid-template-columns: minmax(0, 1fr); gap: 0.6rem; padding-inline: 0.5rem; }
   .paper { padding-inline: 0.6rem; }
 }
+
+@media (min-width: 981px) and (max-height: 860px) {
+  .chamber { padding-bottom: 0.5rem; }
+  .scene { gap: 0.4rem; }
+}

@@ -29,3 +29,9 @@ h3 { font-size: 1.45rem; }
 @media (max-width: 800px) {
   .farewell { grid-template-columns: 1fr; }
 }
+
+@media (min-width: 981px) and (max-height: 860px) {
+  .farewell { grid-template-columns: 1fr 2fr; column-gap: 2rem; max-width: 84rem; padding-bottom: 0.5rem; }
+  h2 { font-size: 2.2rem; }
+  .speech { gap: 0.45rem; padding: 0.9rem 1.4rem; font-size: 1.05rem; line-height: 1.35; }
+}

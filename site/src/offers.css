@@ -23,3 +23,8 @@
 
 .offer:hover { background: #ffd98a22; }
 .offer strong { color: var(--lamp); font: bold 1rem var(--font-heading); }
+
+@media (min-width: 981px) and (max-height: 860px) {
+  .offers { gap: 0.3rem; }
+  .offer { gap: 0; padding-block: 0.3rem; font-size: 0.8rem; }
+}

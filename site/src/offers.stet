@@ -19,13 +19,13 @@ pub view Offers(game: Game, minutes: Minutes, on.concede: StandingOrder) {
         <b>"You conceded {order.title}."</b>
         " From session {game.session() + 1}, {order.cost}."
       } else {
-        <b>"Concede a standing order, and they’ll take those stones back."</b>
+        <b>"Concede a standing order to have those stones withdrawn."</b>
         if game.ending() == Ending.noticed {
-          " Carry on without, and you’ll be removed."
+          " If you don’t, you’ll be removed."
         } else {
           " Or carry on without."
         }
-        " You have {@left.with_noun("concession", "concessions")} left."
+        " {@left.with_noun("concession", "concessions")} left."
       }
     </p>
     <div class="choices">
@@ -39,7 +39,7 @@ pub view Offers(game: Game, minutes: Minutes, on.concede: StandingOrder) {
         >
           <strong>{order.title}</strong>
           " "
-          <span id="cost-{order.name}">"For the rest of your term, {order.cost}."</span>
+          <span id="cost-{order.name}">"From now on, {order.cost}."</span>
           " "
           <small id="jar-{order.name}">
             "The jar would hold {stones_left(game, order)} of {jar.capacity}."

@@ -11,10 +11,10 @@ fn jar_in(tab: BrowserTab) -> Text? { tab.attribute(css(".suspicion"), "data-tip
 test "each offer says what it costs, and what the jar would then hold" {
   tab = resume(untouched(5))
   expect tab.texts(css(".offer")) == [
-    "The Open Drawer For the rest of your term, nothing can be shelved. The jar would hold 3 of 7.",
-    "One Question at a Time For the rest of your term, nothing can be bundled, even by the clerk. The jar would hold 3 of 7.",
-    "No Quiet Words For the rest of your term, nobody can be sounded out. The jar would hold 3 of 7.",
-    "A Neutral Clerk For the rest of your term, the clerk makes no forecast. The jar would hold 3 of 7.",
+    "The Open Drawer From now on, nothing can be shelved. The jar would hold 3 of 7.",
+    "One Question at a Time From now on, nothing can be bundled, even by the clerk. The jar would hold 3 of 7.",
+    "No Quiet Words From now on, nobody can be sounded out. The jar would hold 3 of 7.",
+    "A Neutral Clerk From now on, the clerk makes no forecast. The jar would hold 3 of 7.",
   ]
 }
 
@@ -22,7 +22,7 @@ test "a concession empties the jar of new stones, is reported, and outlasts a re
   tab = first_session()
   vote_through(tab)
   accusations = tab.texts(css(".accusation"))
-  expect tab.has_text(css(".terms"), "Or carry on without. You have 2 concessions left.")
+  expect tab.has_text(css(".terms"), "Or carry on without. 2 concessions left.")
   proceed(tab, "Concede No Quiet Words")
   tab.reload()
   expect tab.texts(css(".suspicion dd")) == ["0 of 7"] and offers_in(tab).is_empty()
@@ -54,7 +54,7 @@ test "a Chair who shelved is offered one order, which leaves the older stones" {
 test "a full jar isn't called the end while a concession could save the Chair" {
   tab = resume(untouched(5))
   expect tab.texts(css(".verdict")) == ["The jar is full. Only a concession can save the Chair."]
-  expect tab.has_text(css(".terms"), "Carry on without, and you’ll be removed.")
+  expect tab.has_text(css(".terms"), "If you don’t, you’ll be removed.")
   proceed(tab, "Concede A Neutral Clerk")
   expect jar_in(tab) == "Stones from Dov, Esme, Fitz" and tab.count(css(".verdict")) == 0
   proceed(tab, "Open session 6")

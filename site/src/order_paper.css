@@ -68,3 +68,7 @@
 @media (pointer: coarse) {
   .tool { min-height: 2.2rem; }
 }
+
+@media (min-width: 981px) and (max-height: 860px) {
+  .order > :global(li) { padding-block: 0.2rem; }
+}
