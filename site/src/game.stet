@@ -235,6 +235,14 @@ pub fn Game.play(edit self, move: Move) {
     @history == old @history or @history == old @history + [(old self).outcome()]
   }
 
+  // A concession takes out each accuser's new stone and no other, and always saves the term.
+  claim if move is :concede(order) and (old self).is_offering(order) {
+    not is_over(@history) and every member: Member {
+      jar.grudges(@history, member)
+        == jar.grudges(old @history, member) - Int(@history[@history.size - 1].has_wronged(member))
+    }
+  }
+
   // A declared result always reaches the minutes, and no other move adds to them.
   claim @history.size
     == (old @history).size + Int(move is :proceed and (old self).awaits_declaration())
@@ -270,7 +278,7 @@ pub fn Game.play(edit self, move: Move) {
   match move {
     :arrange(change) => if @allows(change) { @agenda.apply(change) }
     :sound_out(member) => if @can_sound_out(member) { @sounded.push(member) }
-    :concede(order) => if @offers().has(order) { @history[@history.size - 1].concede(order) }
+    :concede(order) => if @offers().has(order) { @concede(order) }
     :proceed => @proceed()
   }
 }
@@ -289,6 +297,28 @@ pub fn Game.partners(self, measure: Measure) -> List<Measure> {
 pub fn Game.can_sound_out(self, member: Member) -> Bool {
   if @is_bound_by(:no_quiet_words) { return false }
   @stage is :planning and @sounded.size < soundings and not @sounded.has(member)
+}
+
+fn Game.concede(edit self, order: StandingOrder) {
+  proved require @is_offering(order)
+
+  last = @history.size - 1
+  spec before = @history[last]
+  @history[last].concede(order)
+  proof a_concession_saves_the_term(@history, before, order)
+}
+
+// The jar is left no fuller than it was before the session.
+proof fn a_concession_saves_the_term(history: [Minutes], before: Minutes, order: StandingOrder) {
+  require history.size > 0 and not is_over(history[..history.size - 1])
+  require history[history.size - 1].adds_concession(before, order)
+  require may_concede(history[..history.size - 1], before, order)
+  claim not is_over(history)
+
+  earlier = history[..history.size - 1]
+  prove every member: Member { jar.grudges(history, member) <= jar.grudges(earlier, member) }
+  prove jar.all_grudges(history) <= jar.all_grudges(earlier)
+  prove not is_settled(history)
 }
 
 fn Game.proceed(edit self) {

@@ -4,6 +4,7 @@ import ./game { Game, is_due_after, is_lawful, is_over }
 import ./measures { Cause, Measure }
 import ./minutes { a_beatable_opener_loses }
 import ./opinions { any_opener_has_a_rival, council_for, rankings_of }
+import ./standing_orders { StandingOrder }
 import ./town { Town, has_passed }
 import ./troubles { almanac }
 import ./voting { support }
@@ -13,6 +14,47 @@ pub proof fn no_session_follows_an_ending(game: Game) {
   claim every session in 0..game.history.size { not is_over(game.history[..session]) }
   claim if is_over(game.history) { game.stage is :aftermath | :farewell }
   claim if game.stage is :farewell { is_over(game.history) }
+}
+
+// Whether the paper, with its drawer, has nothing that this order forbids.
+spec fn obeys(agenda: Agenda, order: StandingOrder) -> Bool {
+  match order {
+    :open_drawer => agenda.drawer.size == 0
+    :one_question => (every proposal in agenda.order { proposal is not :bundle(_, _) })
+      and every proposal in agenda.drawer { proposal is not :bundle(_, _) }
+    :no_quiet_words | :neutral_clerk => true
+  }
+}
+
+// Once an order is conceded, no later session breaks it, including the one that's under way.
+pub proof fn an_order_is_never_broken(game: Game, session: Size, order: StandingOrder) {
+  require session < game.history.size and game.history[session].concession == order
+  claim every later in session + 1..game.history.size { obeys(game.history[later].agenda, order) }
+  claim if game.session() > session + 1 {
+    obeys(game.agenda, order) and (order is not :no_quiet_words or game.sounded.is_empty())
+  }
+
+  // That's also what the page asks, before it shows a forecast.
+  claim if game.session() > session + 1 { game.is_bound_by(order) }
+}
+
+// The Chair never gets stones back for a power that's already gone, or more than twice a term.
+pub proof fn concessions_are_few(game: Game) {
+  claim game.history.count(minutes => minutes.concession is not none) <= 2
+  claim every later, minutes in game.history {
+    every earlier in 0..later {
+      minutes.concession is none or minutes.concession != game.history[earlier].concession
+    }
+  }
+
+  two_concessions_at_most(game, game.history.size)
+}
+
+proof fn two_concessions_at_most(game: Game, held: Size) {
+  require held <= game.history.size
+  claim game.history[..held].count(minutes => minutes.concession is not none) <= 2
+
+  if held > 0 { two_concessions_at_most(game, held - 1) }
 }
 
 // A step passes in a later session than all the steps before it, and nothing passes twice.
