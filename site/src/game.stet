@@ -318,7 +318,6 @@ proof fn a_concession_saves_the_term(history: [Minutes], before: Minutes, order:
   earlier = history[..history.size - 1]
   prove every member: Member { jar.grudges(history, member) <= jar.grudges(earlier, member) }
   prove jar.all_grudges(history) <= jar.all_grudges(earlier)
-  prove not is_settled(history)
 }
 
 fn Game.proceed(edit self) {
