@@ -1,5 +1,5 @@
 import json
-import test_tabs { BrowserTab, css, open_blank_tab, wait }
+import test_tabs { BoundingBox, BrowserTab, css, open_blank_tab, wait }
 import ./chairs { untouched }
 import ./office { Saved }
 import ./visits { first_session, offers_in, proceed, resume, vote_through, works_in }
@@ -96,11 +96,18 @@ test "an order can be conceded on a phone, but not by a tap that was meant for t
   expect tab.has_text(css(".terms"), "You conceded A Neutral Clerk.")
 }
 
-test "a double click on the gavel never concedes, whatever comes under the pointer" {
-  set_time_limit(2m)
+test "a double click on the gavel never concedes, though an offer comes under the pointer" {
   tab = phone_at_the_last_vote()
-  tab.resize(360, each(640, 740, 840))
-  tab.double_click("Declare the result")
-  wait(500ms)
+  gavel = tab.bounding_box(css(".gavel"))
+  gap = each(50ms, 300ms)
+  tab.point_at(css(".gavel"), 100.0, gavel.height / 2.0)
+  for _ in 0..2 {
+    tab.pointer_down()
+    tab.pointer_up()
+    wait(gap)
+  }
+
+  pointer = BoundingBox { ..gavel, y: gavel.y + gavel.height / 2.0, height: 1.0 }
+  expect tab.bounding_boxes(css(".offer")).any(offer => offer.overlaps(pointer))
   expect offers_in(tab).size == 4
 }
