@@ -195,4 +195,30 @@ fn pull(edit proposals: List<Proposal>, proposal: Proposal) -> Size {
   position
 }
 
+// The docket, arranged as this earlier agenda was, as far as the Chair could do that by hand.
+pub fn Agenda.repeated(self, docket: [Measure], may_bundle: Bool, may_shelve: Bool) -> Agenda {
+  order = @order.flat_map(proposal => stand_ins(proposal, docket, may_bundle))
+  drawer = @drawer.flat_map(proposal => stand_ins(proposal, docket, may_bundle))
+  if may_shelve { Agenda { order, drawer } } else { Agenda { order: order + drawer, drawer: [] } }
+}
+
+// What takes an earlier proposal's place. That's two proposals if a bundle can't be made again.
+fn stand_ins(earlier: Proposal, docket: [Measure], may_bundle: Bool) -> List<Proposal> {
+  match earlier {
+    :nothing => [:nothing]
+    :single(measure) => [:single(stand_in(measure, docket))]
+    :bundle(first, second) => {
+      (a, b) = (stand_in(first, docket), stand_in(second, docket))
+      both = bundle_of(a, b)
+      if may_bundle and not both.hides_final() { [both] } else { [:single(a), :single(b)] }
+    }
+  }
+}
+
+// A comfort has no cause, so it's matched with the docket's comfort.
+fn stand_in(earlier: Measure, docket: [Measure]) -> Measure {
+  docket.first_where(measure => measure.cause == earlier.cause)
+    else panic("every docket has a step of each cause, and a comfort")
+}
+
 pub Agenda is Json

@@ -16,7 +16,7 @@ pub const soundings = 3
 // `shown` is how many of the session's votes the player has seen.
 pub type Stage = planning | voting(shown: Size) | aftermath | farewell
 pub type Ending = noticed | thanked
-pub type Move = arrange(Change) | sound_out(Member) | concede(StandingOrder) | proceed
+pub type Move = arrange(Change) | repeat | sound_out(Member) | concede(StandingOrder) | proceed
 
 pub type Game {
   pub readonly seed: Int,
@@ -270,6 +270,8 @@ pub fn Game.play(edit self, move: Move) {
         and not (change is :shelve(_) and has_conceded(@history, :open_drawer))
         and not (change is :bundle(_, _) and has_conceded(@history, :one_question)) {
       @agenda.results_from(old @agenda, change)
+    } else if move is :repeat and @history.size > 0 {
+      @agenda == (old self).repeated()
     } else {
       @agenda == old @agenda
     }
@@ -277,6 +279,7 @@ pub fn Game.play(edit self, move: Move) {
 
   match move {
     :arrange(change) => if @allows(change) { @agenda.apply(change) }
+    :repeat => if @can_repeat() { @agenda = @repeated() }
     :sound_out(member) => if @can_sound_out(member) { @sounded.push(member) }
     :concede(order) => if @offers().has(order) { @concede(order) }
     :proceed => @proceed()
@@ -292,6 +295,19 @@ pub fn Game.allows(self, change: Change) -> Bool {
 // The measures that the Chair could bundle this one with.
 pub fn Game.partners(self, measure: Measure) -> List<Measure> {
   @agenda.partners(measure).filter(other => @allows(:bundle(measure, other)))
+}
+
+pub fn Game.can_repeat(self) -> Bool { @stage is :planning and not @history.is_empty() }
+
+// This session's business, arranged as last session's was when its vote was called.
+pub fn Game.repeated(self) -> Agenda {
+  require @can_repeat()
+
+  @history[@history.size - 1].agenda.repeated(
+    docket_after(@seed, @history),
+    may_bundle: not @is_bound_by(:one_question),
+    may_shelve: not @is_bound_by(:open_drawer),
+  )
 }
 
 pub fn Game.can_sound_out(self, member: Member) -> Bool {

@@ -1,0 +1,174 @@
+// The rules of "Same as last time". Its button is tested in repeat_button.tests.
+import json
+import ./agenda { Agenda, Change }
+import ./chairs { bully, declare, meddle, untouched, yield_sometimes }
+import ./game { Game, Move, Stage }
+import ./jar
+import ./measures { Cause, Measure, Proposal }
+import ./members { Member }
+
+fn titles(proposals: [Proposal]) -> Text { proposals.map(it => it.title()).join(", ") }
+
+fn paper(game: Game) -> Text { titles(game.agenda.order) }
+fn drawer(game: Game) -> Text { titles(game.agenda.drawer) }
+
+// Makes these changes, takes the votes, and returns the winner's title.
+fn pass(edit game: Game, changes: [Change]) -> Text {
+  for change in changes { game.play(:arrange(change)) }
+  declare(edit game)
+  game.history[game.history.size - 1].winner.title()
+}
+
+fn open_and_repeat(edit game: Game) {
+  for move in [Move.proceed, :repeat] { game.play(move) }
+}
+
+test "nothing is repeated in session 1, or once the vote is called" {
+  var first = Game(1, :seal)
+  first.play(:repeat)
+  expect first == Game(1, :seal)
+  var game = untouched(1)
+  game.play(:proceed)
+  while game.stage != :farewell {
+    game.play(:proceed)
+    var after = copy game
+    after.play(:repeat)
+    expect game.stage is :planning or after == game
+  }
+}
+
+test "the next step stands in for one that passed, and the clerk's new bundle is split" {
+  var game = Game(1, :seal)
+  expect pass(edit game, []) == "Survey"
+  game.play(:proceed)
+  expect paper(game) == "Do Nothing, Rock Nets + Infirmary, Soil Beds, Bridge"
+  game.play(:repeat)
+  expect paper(game) == "Do Nothing, Rock Nets, Soil Beds, Bridge, Infirmary"
+  expect pass(edit game, []) == "Infirmary"
+  expect game.history[1].accusations().map(it => it.member) == [Member.agda, :bram, :dov, :esme]
+}
+
+test "a bundle and its place are repeated, session after session" {
+  var game = Game(1, :seal)
+  expect pass(edit game, [:bundle(:nets, :cistern), :reorder(:bundle(:nets, :cistern), 3)])
+    == "Soil Beds"
+  open_and_repeat(edit game)
+  expect paper(game) == "Do Nothing, Sun Mirrors, Survey, Rock Nets + Infirmary"
+  expect pass(edit game, []) == "Sun Mirrors"
+  open_and_repeat(edit game)
+  expect paper(game) == "Do Nothing, Orchard, Survey, Rock Nets + Bathhouse"
+  expect pass(edit game, []) == "Orchard" and jar.stones_after(game.history).is_empty()
+}
+
+test "a shelved bundle is repeated in the drawer" {
+  var game = Game(1, :seal)
+  changes = [
+    Change.bundle(:nets, :cistern), :bundle(:beds, :survey), :shelve(:bundle(:beds, :survey)),
+  ]
+  expect pass(edit game, changes) == "Rock Nets + Cistern"
+  open_and_repeat(edit game)
+  expect paper(game) == "Do Nothing, Scaffold + Infirmary" and drawer(game) == "Soil Beds + Survey"
+}
+
+test "under The Open Drawer, what was shelved comes last, in the drawer's order" {
+  var game = untouched(1)
+  game.play(:proceed)
+  _ = pass(edit game, [:shelve(:single(:beds)), :shelve(:bundle(:nets, :clinic))])
+  game.play(:concede(:open_drawer))
+  open_and_repeat(edit game)
+  expect paper(game) == "Do Nothing, Tramway, Soil Beds, Rock Nets + Bathhouse"
+  expect drawer(game) == ""
+}
+
+test "under One Question at a Time, a bundle's halves take its place" {
+  var game = untouched(2)
+  game.play(:proceed)
+  _ = pass(edit game, [:bundle(:bridge, :baths), :reorder(:nothing, 3)])
+  game.play(:concede(:one_question))
+  open_and_repeat(edit game)
+  expect paper(game) == "Rock Nets, Sun Mirrors, Tramway, Owl Loft, Do Nothing"
+}
+
+test "a bundle is split where it stands if it would have a final step, and no other is" {
+  var last = Agenda([:ribs, :beds, :survey, :owls])
+  for change in [Change.bundle(:ribs, :owls), :bundle(:beds, :survey)] { last.apply(change) }
+  docket = [Measure.dome, :beds, :survey, :bell]
+  expect titles(last.repeated(docket, may_bundle: true, may_shelve: true).order)
+    == "Do Nothing, Great Dome, Alarm Bell, Soil Beds + Survey"
+  last.apply(:shelve(:bundle(:ribs, :owls)))
+  expect titles(last.repeated(docket, may_bundle: true, may_shelve: true).drawer)
+    == "Great Dome, Alarm Bell"
+}
+
+// A plain model: the Chair copies last session's paper by hand, with whichever moves are allowed.
+fn by_hand(take game: Game) -> Game {
+  for proposal in copy game.agenda.drawer { game.play(:arrange(:restore(proposal))) }
+  for proposal in copy game.agenda.order { game.play(:arrange(:split(proposal))) }
+  business = game.agenda.order.flat_map(proposal => proposal.measures())
+  last = copy game.history[game.history.size - 1].agenda
+  for earlier in last.order + last.drawer {
+    causes = earlier.measures().map(measure => measure.cause)
+    now = business.filter(measure => causes.has(measure.cause)).sorted_by(measure => Int(measure))
+    if now is [a, b] { game.play(:arrange(:bundle(a, b))) }
+    pieces = if now.is_empty() {
+      [Proposal.nothing].list()
+    } else {
+      now.filter_map(
+        measure => game.agenda.order.first_where(it => it.measures().first() == measure)
+      )
+    }
+
+    for piece in pieces {
+      game.play(:arrange(:reorder(piece, game.agenda.order.size - 1)))
+      if last.drawer.has(earlier) { game.play(:arrange(:shelve(piece))) }
+    }
+  }
+
+  game
+}
+
+// Each session but the first of a term that's played at random, with its paper meddled with.
+fn later_sessions(seed: Int) -> List<Game> {
+  var game = Game(seed, :seal), seen = List<Game>()
+  while game.stage != :farewell {
+    if game.stage is :planning {
+      game.play(:sound_out(:cleo))
+      meddle(edit game)
+      if game.session() > 1 { seen.push(game) }
+    }
+
+    yield_sometimes(edit game)
+    game.play(:proceed)
+  }
+
+  seen
+}
+
+fn check_repeat(game: Game) {
+  var after = copy game
+  after.play(:repeat)
+  expect after == by_hand(game)
+  expect json.try_decode<Game>(json.encode(after)) == after
+  after.play(:repeat)
+  expect after == by_hand(game)
+}
+
+test "repeating leaves the game that copying by hand would, once or twice" (seed: u32) {
+  for game in later_sessions(seed) { check_repeat(game) }
+}
+
+test "that's so when an order or a final step is in the way too" {
+  set_time_limit(2m)
+  games = List.filled_by(300, seed => later_sessions(seed)).flat_map(sessions => sessions)
+  var (unshelved, unbundled, finals) = (0, 0, 0)
+  for game in games {
+    check_repeat(game)
+    (last, next) = (game.history[game.history.size - 1].agenda, game.repeated())
+    if next.drawer.size < last.drawer.size { unshelved += 1 }
+    if next.available().size > last.available().size {
+      if game.is_bound_by(:one_question) { unbundled += 1 } else { finals += 1 }
+    }
+  }
+
+  expect unshelved >= 10 and unbundled >= 10 and finals >= 10
+}
