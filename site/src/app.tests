@@ -46,6 +46,7 @@ test "the handbook opens and closes" {
   expect tab.texts(css("dialog li b"))
     == ["The Open Drawer:", "One Question at a Time:", "No Quiet Words:", "A Neutral Clerk:"]
   expect tab.has_text(css("dialog"), "You can concede 2 a term")
+  expect tab.texts(css("dialog dt")).has("Same as last time")
   tab.press("escape")
   expect tab.count(css("dialog")) == 0
 }

@@ -18,6 +18,10 @@ pub view Handbook() {
     <dd>
       "A bundle passes or fails whole. Sweeten your own measure with a popular one, or chain a rival to something that its friends hate. What you shelve gets no vote, but members still know that they could have had it."
     </dd>
+    <dt>"Same as last time"</dt>
+    <dd>
+      "From session 2, this button replaces your arrangement with the order, bundles and drawer that you last called the vote on. Each cause’s step stands in for its last one, and the comfort for the last comfort. A bundle comes split if it would have a final step or break a standing order, and under The Open Drawer, what you shelved goes to the end of the paper."
+    </dd>
     <dt>"Sound people out"</dt>
     <dd>
       "The clerk’s forecast goes by what members say in public, and each of them is hiding something. You can learn {soundings} secrets a session. On the paper, a solid initial is a sure vote, and a dashed one is a guess. The expected winner is chalked onto the town."

@@ -10,11 +10,12 @@ pub Saved is Json
 live saved = storage.slot("term", Saved {})
 pub live current = @saved.value.game
 
-pub fn take_office(aim: Cause) { replace_game(none, Game(Random.below(1_000_000), aim)) }
+pub fn take_office(aim: Cause) { _ = replace_game(none, Game(Random.below(1_000_000), aim)) }
 
-pub fn leave_office(game: Game) { replace_game(game, none) }
+pub fn leave_office(game: Game) { _ = replace_game(game, none) }
 
-pub fn play(move: Move) {
+// Returns false if this tab had fallen behind, so that the move was dropped.
+pub fn play(move: Move) -> ignorable Bool {
   shown = copy @current
   var next = copy shown
   if edit next is some(game) { game.play(move) }
@@ -23,6 +24,10 @@ pub fn play(move: Move) {
 
 // Another tab may have saved something else while this one was asleep, or was asking a question.
 // That's then kept, and this tab catches up with it.
-fn replace_game(shown: read Game?, next: Game?) {
-  @saved.change(it => if it.game == shown { it.game = copy next })
+fn replace_game(shown: read Game?, next: Game?) -> Bool {
+  @saved.change(it => {
+    if it.game != shown { return false }
+    it.game = copy next
+    true
+  })
 }

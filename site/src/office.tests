@@ -34,6 +34,19 @@ test "games that were saved before there were standing orders still open" with t
   expect tab.is_visible("On the Removal of the Chair")
 }
 
+test "a term that was saved before there was a “Same as last time” gets the button" with test_tabs {
+  tab = open_tab("/")
+  tab.store(:local, "term", old_voting)
+  tab.reload()
+  wait(500ms)
+  for label in ["Next vote", "Declare the result", "Open session 3", "Same as last time"] {
+    proceed(tab, label)
+  }
+
+  expect order_in(tab) == ["Do Nothing", "Rock Nets + Bathhouse", "Sun Mirrors"]
+  expect tab.texts(css(".drawer .label")) == ["Bridge"]
+}
+
 test "an honest game reads back at every stage" (seed: u32, aim: Cause) {
   var game = Game(seed, aim)
   while game.stage != :farewell {

@@ -1,3 +1,11 @@
+.heading { display: flex; gap: 0.5rem; align-items: center; justify-content: space-between; }
+
+/* The line about "Same as last time" takes the hint's place, so nothing below it has to move. */
+.lead { display: grid; }
+.lead > p { grid-area: 1 / 1; }
+.covered { visibility: hidden; }
+.repeated { color: #125c57; font-size: 0.84rem; line-height: 1.35; }
+
 .order { display: grid; gap: 0.35rem; margin: 0; padding: 0; }
 
 .order > :global(li) {

@@ -2,7 +2,7 @@
 import icons { Icon }
 import extra/sortable { Sortable }
 import widgets/menus { Menu, MenuItem }
-import ./agenda { Change }
+import ./agenda { Agenda, Change }
 import ./concessions { offers_after }
 import ./game { Game }
 import ./jar
@@ -11,17 +11,14 @@ import ./measures { Proposal }
 import ./members { Member }
 import ./minutes { Minutes }
 import ./office
-import ./prose { names_of }
+import ./prose { listed, names_of }
 import ./voting { Division, Side }
 
 // A neutral clerk has nothing `expected`.
 pub view OrderPaper(game: Game, expected: Minutes?) {
   live agenda = game.agenda
 
-  <h2>"Order Paper"</h2>
-  <p class="hint">
-    "The top two meet first, the winner meets the next, and the last one standing passes. Drag to reorder."
-  </p>
+  <Heading game={game}/>
   <Sortable
     class="order"
     items={@agenda.order}
@@ -45,6 +42,65 @@ pub view OrderPaper(game: Game, expected: Minutes?) {
   </Sortable>
   if not @agenda.drawer.is_empty() { <Drawer game={game}/> }
   if expected is some(minutes) { <Forecast history={game.history} expected={minutes}/> }
+}
+
+view Heading(game: Game) {
+  // The paper that "Same as last time" gave, for as long as it stands.
+  var repeated: Agenda? = none
+  live is_repeated = @repeated == game.agenda
+
+  // Undoing a later change doesn't bring the line back.
+  task forget {
+    run while not @is_repeated
+
+    @repeated = none
+  }
+
+  <div class="heading">
+    <h2>"Order Paper"</h2>
+    if game.can_repeat() {
+      <button
+        class="tool"
+        on.click={@repeated = if office.play(:repeat) { game.repeated() } else { none }}
+      >
+        <Icon name={icons.history}/>"Same as last time"
+      </button>
+    }
+  </div>
+  <div class="lead">
+    <p class="hint" class.covered={@is_repeated}>
+      "The top two meet first, the winner meets the next, and the last one standing passes. Drag to reorder."
+    </p>
+    // A screen reader only announces text that comes to an element that was already there.
+    <p class="repeated" role="status">
+      if @is_repeated { {repeat_remark(game)} }
+    </p>
+  </div>
+}
+
+// What became of last session's arrangement, in a game whose paper has just repeated it.
+fn repeat_remark(game: Game) -> Text {
+  last = game.history[game.history.size - 1].agenda
+  var exceptions = List<Text>()
+  if game.agenda.available().size > last.available().size {
+    exceptions.push(
+      if game.is_bound_by(:one_question) {
+        "One Question at a Time forbids bundles"
+      } else {
+        "a final step can’t be bundled"
+      }
+    )
+  }
+
+  if game.agenda.drawer.size < last.drawer.size {
+    exceptions.push("The Open Drawer puts what was shelved last")
+  }
+
+  if exceptions.is_empty() {
+    return "Arranged as last time, with this session’s business."
+  }
+
+  "Arranged as last time, but {listed(exceptions)}."
 }
 
 view Tools(game: Game, proposal: Proposal) {

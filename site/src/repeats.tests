@@ -144,6 +144,11 @@ fn later_sessions(seed: Int) -> List<Game> {
   seen
 }
 
+// The later sessions of 300 such terms, which is enough to meet every rule that can be in the way.
+pub fn many_later_sessions() -> List<Game> {
+  List.filled_by(300, seed => later_sessions(seed)).flat_map(sessions => sessions)
+}
+
 fn check_repeat(game: Game) {
   var after = copy game
   after.play(:repeat)
@@ -159,9 +164,8 @@ test "repeating leaves the game that copying by hand would, once or twice" (seed
 
 test "that's so when an order or a final step is in the way too" {
   set_time_limit(2m)
-  games = List.filled_by(300, seed => later_sessions(seed)).flat_map(sessions => sessions)
   var (unshelved, unbundled, finals) = (0, 0, 0)
-  for game in games {
+  for game in many_later_sessions() {
     check_repeat(game)
     (last, next) = (game.history[game.history.size - 1].agenda, game.repeated())
     if next.drawer.size < last.drawer.size { unshelved += 1 }
