@@ -1,7 +1,9 @@
 import test_tabs { BrowserTab, css, open_tab }
 import ./chairs { bully, meddle, yield_sometimes }
-import ./game { Game, Stage }
+import ./game { Game, Stage, forecast }
+import ./jar
 import ./measures { Cause }
+import ./repeats { many_later_sessions }
 import ./speech { Legacy }
 import ./visits { first_session, order_in, proceed, resume, tips_by_keyboard, vote_through }
 
@@ -122,6 +124,24 @@ test "a ranking of five fits a laptop, under the longest briefing" {
   for game in [Game(1, :seal), busiest] {
     expect fits_a_laptop(resume(game), [".ranking li:nth-child(5)", ".gavel"])
   }
+}
+
+test "a repeated paper of five fits a laptop, under the longest line or forecast" {
+  set_time_limit(2m)
+  fives = many_later_sessions().filter(game => game.repeated().order.size == 5)
+  longest_line = fives.first_where(game => {
+    last = game.history[game.history.size - 1]
+    last.agenda.has_bundle() and last.concession == :open_drawer
+  })
+
+  longest_forecast = fives.filter(game => not game.is_bound_by(:neutral_clerk)).max_by(game => {
+    expected = forecast(game.council(), game.sounded, game.repeated())
+    (jar.stones_after(game.history + [expected]).size >= 7, expected.accusations().size)
+  })
+
+  tab = resume(each(longest_line, longest_forecast) else panic("300 terms have such a session"))
+  tab.click("Same as last time")
+  expect order_in(tab).size == 5 and fits_a_laptop(tab, [".heading button", ".repeated", ".gavel"])
 }
 
 test "the offers fit a laptop, under the most accusations" {
