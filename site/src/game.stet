@@ -1,6 +1,6 @@
 // A whole term of office, from the first session to the last word.
 import json { Json }
-import ./agenda { Agenda, Change }
+import ./agenda { Agenda, Change, a_lone_measure_fills_its_cause, are_alike, is_stand_in }
 import ./concessions { has_conceded, keeps_orders, may_concede, offers_after }
 import ./jar
 import ./measures { Cause, Measure }
@@ -277,6 +277,9 @@ pub fn Game.play(edit self, move: Move) {
     }
   }
 
+  // Repeating last session's arrangement costs no sounding, and gives none back.
+  claim if move is :repeat { @sounded == old @sounded }
+
   match move {
     :arrange(change) => if @allows(change) { @agenda.apply(change) }
     :repeat => if @can_repeat() { @agenda = @repeated() }
@@ -302,12 +305,97 @@ pub fn Game.can_repeat(self) -> Bool { @stage is :planning and not @history.is_e
 // This session's business, arranged as last session's was when its vote was called.
 pub fn Game.repeated(self) -> Agenda {
   require @can_repeat()
+  claim is_lawful(@history, almanac(@seed)[@history.size], result)
 
+  // It has last session's order, bundles and drawer, unless that would break another rule.
+  spec last = @history[@history.size - 1].agenda
+  spec bundles_final = any proposal in last.order + last.drawer {
+    proposal is :bundle(a, b) and any step: Measure {
+      step.is_final()
+        and is_due_after(@history, step, almanac(@seed)[@history.size])
+        and (step.cause == a.cause or step.cause == b.cause)
+    }
+  }
+
+  claim if keeps_orders(@history, last) and not bundles_final {
+    are_alike(result.order, last.order) and are_alike(result.drawer, last.drawer)
+  }
+
+  docket = docket_after(@seed, @history)
+  proof sessions_pair_off(self, docket)
   @history[@history.size - 1].agenda.repeated(
-    docket_after(@seed, @history),
+    docket,
     may_bundle: not @is_bound_by(:one_question),
     may_shelve: not @is_bound_by(:open_drawer),
   )
+}
+
+// Everything in last session's business has just one stand-in in this session's.
+proof fn sessions_pair_off(game: Game, docket: [Measure]) {
+  require game.can_repeat()
+  require every measure: Measure {
+    docket.count(it => it == measure)
+      == Int(is_due_after(game.history, measure, almanac(game.seed)[game.history.size]))
+  }
+
+  claim game.history[game.history.size - 1].agenda.pairs_with(docket)
+
+  (troubles, held) = (almanac(game.seed), game.history.size)
+  a_comfort_is_unbuilt_until_due(game, held - 1)
+  a_comfort_is_unbuilt_until_due(game, held)
+  prove game.history[..held] == game.history
+  one_of_each_is_due(game.history[..held - 1], troubles[held - 1])
+  one_of_each_is_due(game.history, troubles[held])
+  last = game.history[held - 1].agenda
+  prove every measure: Measure {
+    if is_due_after(game.history[..held - 1], measure, troubles[held - 1]) {
+      last.places_for(measure.cause) == 1
+    }
+  } by {
+    a_lone_measure_fills_its_cause(last, measure)
+  }
+
+  prove every measure: Measure {
+    docket.count(it => it == measure) == Int(is_stand_in(measure, docket))
+  } by {
+    if docket.first_where(it => it.cause == measure.cause) is some(first) {
+      prove docket.count(it => it == first) >= 1
+      prove is_due_after(game.history, first, troubles[held])
+    }
+  }
+}
+
+// Each trouble comes once, and its comfort is only put to the council then.
+proof fn a_comfort_is_unbuilt_until_due(game: Game, session: Size) {
+  require session <= game.history.size and session < sessions
+  claim not has_passed(game.history[..session], almanac(game.seed)[session].comfort)
+
+  troubles = almanac(game.seed)
+  comfort = troubles[session].comfort
+  permutation_distinct(troubles, Trouble.all, trouble => trouble.comfort)
+  if game.history[..session].find_where(it => it.winner.includes(comfort)) is some(earlier) {
+    prove game.history[earlier].agenda.mentions(comfort) >= 1
+    prove troubles[earlier].comfort == comfort
+  }
+}
+
+proof fn one_of_each_is_due(history: [Minutes], coming: Trouble) {
+  require not is_settled(history) and not has_passed(history, coming.comfort)
+  claim every cause: Cause? {
+    any measure: Measure {
+      measure.cause == cause and is_due_after(history, measure, coming)
+    }
+  }
+
+  claim every a: Measure {
+    every b: Measure {
+      if a.cause == b.cause
+          and is_due_after(history, a, coming)
+          and is_due_after(history, b, coming) {
+        a == b
+      }
+    }
+  }
 }
 
 pub fn Game.can_sound_out(self, member: Member) -> Bool {
