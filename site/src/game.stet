@@ -343,7 +343,6 @@ proof fn sessions_pair_off(game: Game, docket: [Measure]) {
   (troubles, held) = (almanac(game.seed), game.history.size)
   a_comfort_is_unbuilt_until_due(game, held - 1)
   a_comfort_is_unbuilt_until_due(game, held)
-  prove game.history[..held] == game.history
   one_of_each_is_due(game.history[..held - 1], troubles[held - 1])
   one_of_each_is_due(game.history, troubles[held])
   last = game.history[held - 1].agenda
