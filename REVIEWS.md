@@ -44,3 +44,63 @@ I didn't try another browser, a real touch screen or a screen reader. Touch was 
 - **An unreadable save looks like a lost game.** The first screen comes up with no notice, and the
   page has no way to get the kept text back. An earlier ticket chose this, and no honest save that I
   tried was unreadable.
+
+## 2027-01-08, at 134839d
+
+I looked where the review above didn't. I found three small bugs, all in the layout, and no wrong
+answer, lost game or panic. Unless it says otherwise, each input is seed 1 with the aim of sealing
+the roof, and papers are left untouched.
+
+### What I tried
+
+This was on the built page in Chromium, with touch emulated. I didn't recheck the votes against a
+model, or try another browser or a screen reader.
+- 260 screens from 60 terms, at ten sizes from 360×640 to 1920×1080, measured for overflow. I looked
+  at the picture for each fate and for none, at 26 closing speeches, and at high contrast.
+- Double clicks on Shelve, Split, Restore, the Bundle menu, the aims, resigning and "Chair another
+  council", where the keyboard's focus goes after most of those, and all 20 moves by tapping handles.
+- 220 saves from nine terms that were played on the first release. All opened, with the same paper
+  and tallies.
+- Blocked storage, cleared storage, Back after another tab has moved, and an open menu while it moves.
+  The game goes on without storage, though on a phone the warning covers "Next vote" until dismissed.
+- The search for a divided council, in 20,000 terms through `stet eval`. The longest took 469 of its
+  10,000 tries. Calling that vote on the page took 0.45 s, with the processor slowed six times.
+
+### Bugs
+
+**1. On a phone held sideways, "Next vote" scrolls away from the vote.**
+- Input: at 844×390, call session 1's vote, scroll down, and tap "Next vote".
+- Right answer: the new tally is in view, as it is on an upright phone. It's what the tap asked for.
+- What it did: the page jumped to the top, where there's only the picture and the gauges. The tally
+  starts at 508 px and the gavel at 636 px, so the player has to scroll back for every vote. It's the
+  same at 667×375 and 915×412, and at 683×384, which is a 1366×768 window zoomed to 200%.
+
+**2. In dark high contrast, the chosen member's name and the drag handles can hardly be seen.**
+- Input: turn on forced colors with a dark scheme, and choose Dov while planning.
+- Right answer: they're as readable as the other names and buttons.
+- What it did: "Dov" is black on a nearly black seat, and the handles all but vanish into the black
+  paper. Light high contrast is fine.
+
+**3. In a window just over 980 px wide, "Black stones" runs onto the order paper.**
+- Input: open session 5 at 981×768.
+- Right answer: the label stays in its panel, as it does at 980 px and at 1024 px.
+- What it did: it overran the panel by 33 px, and its last letters are pale on the pale paper.
+
+### For the owner to decide
+
+- **On a phone, one tap too many on the gavel concedes an order for good.** This is the one most
+  likely to hurt a player. At 390×664, call session 1's vote, and tap the gavel's place five times,
+  just over half a second apart. Four taps reach the result, and the fifth concedes The Open Drawer,
+  which has come up under the finger. At 390×844 it concedes No Quiet Words. An extra tap on "Open
+  session 2" can likewise spend a sounding on Agda. Quick double taps are ignored, so README.md's
+  promise about a double click holds.
+- **On a phone, nothing shows whose stones are in the jar.** After four sessions, a mouse gets "Stones
+  from Dov, Esme, Fitz", but neither a tap nor a long press brings up a tooltip. To know whom to
+  please, the player has to work it out from the minute book.
+- **A screen reader may not announce a session's first vote, its accusations or the offers.** Each
+  arrives together with its live region, which a comment in order_paper.stet says isn't announced.
+  The focus stays on the gavel, so at a full jar the player might hear only "Face the council", and
+  move on without knowing of the offers. I saw this in the page's elements, and didn't hear it.
+- **Resigning can do nothing, with no word of why.** Open the question in one tab, sound out Agda in
+  another, and then choose "Hand in the gavel". The question closes and the term goes on. That follows
+  README.md's rule for tabs, and nothing is lost.
