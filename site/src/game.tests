@@ -1,6 +1,6 @@
 import codec
 import sha256
-import ./chairs { bully, meddle, played, scheme }
+import ./chairs { bully, meddle, played, scheme, yield_sometimes }
 import ./measures { Measure, Proposal }
 import ./opinions { Mind }
 import ./speech
@@ -113,12 +113,13 @@ test "order matters even in a town whose council hardly ever looks divided in pu
 }
 
 // Sums up every save of 90 terms, with the stones and the ending at each.
-fn fingerprint(prepare: fn(edit Game)) -> Text {
+fn fingerprint(prepare: fn(edit Game), concedes: Bool = false) -> Text {
   var hash = sha256.Sha256()
   for seed in 0..90 {
     var game = Game(seed, Cause.all[seed % 3])
     while game.stage != :farewell {
       if game.stage is :planning { prepare(edit game) }
+      if concedes { yield_sometimes(edit game) }
       game.play(:proceed)
       hash.add(json.encode(game))
       hash.add(json.encode(jar.stones_after(game.history)))
@@ -137,4 +138,11 @@ test "a Chair who never concedes gets the same saves, votes, stones and ending a
   expect fingerprint((edit _) => {}) == "ddf0591b1688f3da"
   expect fingerprint((edit game) => meddle(edit game)) == "2f530eef9420cee7"
   expect fingerprint((edit game) => bully(edit game)) == "f696d3ebf77e93a7"
+}
+
+// These were taken from the last release that asked nothing before a concession.
+test "so does one who concedes" {
+  set_time_limit(2m)
+  expect fingerprint((edit _) => {}, concedes: true) == "be528bafc301bf07"
+  expect fingerprint((edit game) => meddle(edit game), concedes: true) == "e0f5117d6606de5d"
 }
