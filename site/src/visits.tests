@@ -1,6 +1,6 @@
 // Steps that the page tests share.
 import json
-import test_tabs { BrowserTab, css, open_tab, role, wait }
+import test_tabs { BrowserTab, css, open_blank_tab, open_tab, role, wait }
 import ./chairs { untouched }
 import ./game { Game }
 import ./measures { Measure }
@@ -12,6 +12,22 @@ pub fn resume(game: Game) -> BrowserTab {
   tab = open_tab("/")
   tab.store(:local, "term", json.encode(Saved { game }))
   tab.reload()
+  wait(500ms)
+  tab
+}
+
+pub data Screen { width: Int, height: Int, has_touch: Bool = false }
+
+pub fn phone(width: Int, height: Int) -> Screen { Screen { width, height, has_touch: true } }
+
+pub const laptop = Screen { width: 1366, height: 768 }
+
+pub fn resume_on(screen: Screen, game: Game?) -> BrowserTab {
+  tab = open_blank_tab()
+  if screen.has_touch { tab.add_touch_screen() }
+  tab.resize(screen.width, screen.height)
+  tab.store(:local, "term", json.encode(Saved { game }))
+  tab.visit("/")
   wait(500ms)
   tab
 }
