@@ -2,29 +2,30 @@ import widgets/dialog
 import widgets/tooltips
 import ./concessions { has_conceded }
 import ./farewell { Farewell }
-import ./game { Game }
+import ./game { Move }
 import ./office
 import ./chamber { Chamber }
+import ./questions
 import ./standing_orders { StandingOrder }
 import ./top_bar { TopBar }
 import ./welcome { Welcome }
 
-// Whichever control does it, no order is conceded and no term that a concession could save is given
-// up, unless the player has said yes.
+// Whichever control does it, an order is only conceded, or a term that a concession could save
+// given up, once the player has said yes to that very move in that very game.
 claim before office.replace_game(shown, next) {
-  if shown is some(earlier) and next is some(later) and has_given_up(earlier, later) {
-    dialog.confirm returned true
+  if shown is some(earlier) and next is some(later) {
+    every order: StandingOrder {
+      (if has_conceded(later.history, order) and not has_conceded(earlier.history, order) {
+        questions.ask_about(earlier, Move.concede(order)) returned true
+      })
+        and (if earlier.is_offering(order) and later.stage is :farewell {
+          questions.ask_about(earlier, Move.proceed) returned true
+        })
+    }
   }
 }
 
 claim never uses Storage.set except [office.replace_game]
-
-spec fn has_given_up(earlier: Game, later: Game) -> Bool {
-  (later.stage is :farewell and any order: StandingOrder { earlier.is_offering(order) })
-    or any order: StandingOrder {
-      has_conceded(later.history, order) and not has_conceded(earlier.history, order)
-    }
-}
 
 view Page() {
   <div class="dark" id="top">

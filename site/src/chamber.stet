@@ -10,6 +10,7 @@ import ./office
 import ./opinions { as_known }
 import ./order_paper { OrderPaper }
 import ./panorama { Panorama }
+import ./questions { ask_about }
 
 pub view Chamber(game: Game) {
   live town = game.town()
@@ -28,10 +29,14 @@ pub view Chamber(game: Game) {
     @is_ready = true
   }
 
-  fn commit_to(move: Move) {
+  action commit_to(move: Move) {
+    skip if running
+
     if not @is_ready { return }
+    shown = copy game
+    if shown.is_sacrifice(move) and not await ask_about(shown, move) { return }
     @is_ready = false
-    office.play(move)
+    office.play_in(shown, move)
     if move is :proceed { Window.scroll_to("top") }
   }
 

@@ -13,7 +13,7 @@ import ./prose { names_of }
 import ./standing_orders { StandingOrder }
 import ./town { Season }
 import ./troubles { Trouble, almanac }
-import ./visits { offers_in, order_in, proceed, resume, works_in }
+import ./visits { give_up, offers_in, order_in, proceed, resume, works_in }
 import ./voices
 
 with test_tabs
@@ -73,7 +73,9 @@ test "every screen of a term agrees with a plain model" {
     game.play(:proceed)
   }
 
+  could_be_saved = not offers_in(tab).is_empty()
   proceed(tab, "Face the council")
+  if could_be_saved { proceed(tab, "Accept removal") }
   check_picture(tab, model)
   expect tab.is_visible("On the Removal of the Chair") == (model.stones.sum() >= 7)
   speech = tab.texts(css(".speech")).join("")
@@ -96,7 +98,7 @@ fn concede(tab: BrowserTab, order: StandingOrder, accusers: [Member], edit model
   model.orders.push(order)
   expect tab.texts(css(".offer small"))
     .all(it => it == "The jar would hold {model.stones.sum()} of 7.")
-  proceed(tab, "Concede {order.title}")
+  give_up(tab, order)
   expect offers_in(tab).is_empty() and tab.has_text(css(".conceded"), order.title)
   expect not tab.has_text(css(".gazette"), "The jar is full.")
 }

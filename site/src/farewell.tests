@@ -20,7 +20,7 @@ test "a whole term, which ends when the jar fills" {
   expect tab.has_text(css(".goal"), "too late for your aim")
   vote_through(tab)
   expect tab.has_text(css(".gazette"), "The jar is full.")
-  proceed(tab, "Face the council")
+  for label in ["Face the council", "Accept removal"] { proceed(tab, label) }
   expect tab.is_visible("On the Removal of the Chair") and tab.is_visible("A Cautionary Tale")
   expect tab.has_text(css(".speech"), "In 3 sessions, members protested")
   expect works_in(tab) == [:nets, :beds, :survey, :bridge, :tramway]
@@ -77,7 +77,7 @@ test "a Chair who gets their aim unnoticed, and loses nobody, is The Invisible H
 
 test "a Chair who is saved by A Neutral Clerk has a last session with no forecast and no offer" {
   tab = resume(untouched(5))
-  for label in ["Concede A Neutral Clerk", "Open session 6"] { proceed(tab, label) }
+  for label in ["Concede A Neutral Clerk", "Concede it", "Open session 6"] { proceed(tab, label) }
   expect tab.count(css(".forecast, .guess, .chalk")) == 0
   vote_through(tab)
   expect tab.count(css(".offers")) == 0

@@ -2,7 +2,7 @@ import json
 import test_tabs { BoundingBox, BrowserTab, css, open_blank_tab, wait }
 import ./chairs { untouched }
 import ./office { Saved }
-import ./visits { first_session, offers_in, proceed, resume, vote_through, works_in }
+import ./visits { first_session, give_up, offers_in, proceed, resume, vote_through, works_in }
 
 with test_tabs
 
@@ -23,7 +23,7 @@ test "a concession empties the jar of new stones, is reported, and outlasts a re
   vote_through(tab)
   accusations = tab.texts(css(".accusation"))
   expect tab.has_text(css(".terms"), "Or carry on without. 2 concessions left.")
-  proceed(tab, "Concede No Quiet Words")
+  give_up(tab, :no_quiet_words)
   tab.reload()
   expect tab.texts(css(".suspicion dd")) == ["0 of 7"] and offers_in(tab).is_empty()
   expect tab.texts(css(".accusation")) == accusations and works_in(tab) == [:survey]
@@ -34,7 +34,7 @@ test "a concession empties the jar of new stones, is reported, and outlasts a re
 
 test "a withdrawn stone isn't forgiven again" {
   tab = resume(untouched(1))
-  proceed(tab, "Concede No Quiet Words")
+  give_up(tab, :no_quiet_words)
   proceed(tab, "Open session 2")
   vote_through(tab)
   expect tab.has_text(css(".gazette h2"), "Soil Beds") and tab.is_visible("Nobody cries foul.")
@@ -47,7 +47,7 @@ test "a Chair who shelved is offered one order, which leaves the older stones" {
   tab.click("Shelve Soil Beds")
   vote_through(tab)
   expect offers_in(tab) == ["The Open Drawer"] and jar_in(tab) == "Stones from Cleo, Dov, Dov, Esme"
-  proceed(tab, "Concede The Open Drawer")
+  give_up(tab, :open_drawer)
   expect jar_in(tab) == "Stones from Cleo, Dov"
 }
 
@@ -55,7 +55,7 @@ test "a full jar isn't called the end while a concession could save the Chair" {
   tab = resume(untouched(5))
   expect tab.texts(css(".verdict")) == ["The jar is full. Only a concession can save the Chair."]
   expect tab.has_text(css(".terms"), "If you don’t, you’ll be removed.")
-  proceed(tab, "Concede A Neutral Clerk")
+  give_up(tab, :neutral_clerk)
   expect jar_in(tab) == "Stones from Dov, Esme, Fitz" and tab.count(css(".verdict")) == 0
   proceed(tab, "Open session 6")
   expect tab.is_visible("Session 6 of 6")
@@ -65,7 +65,8 @@ test "an order can be conceded by keyboard, and the gavel is then one Tab away" 
   tab = first_session()
   vote_through(tab)
   tab.focus("Open session 2")
-  for key in ["shift+tab", "shift+tab", each("enter", "space")] { tab.press(key) }
+  choose = each("enter", "space")
+  for key in ["shift+tab", "shift+tab", choose, "tab", choose] { tab.press(key) }
   expect tab.has_text(css(".terms"), "You conceded No Quiet Words.")
   expect tab.is_focused(css(".offers"))
   tab.press("tab")
@@ -90,8 +91,12 @@ test "an order can be conceded on a phone, but not by a tap that was meant for t
   tab.tap("Declare the result")
   tab.tap("Concede The Open Drawer")
   expect offers_in(tab).size == 4 and not tab.overflows_horizontally(css("html"))
-  wait(500ms)
-  tab.tap("Concede A Neutral Clerk")
+  expect tab.count(css("dialog")) == 0
+  for label in ["Concede A Neutral Clerk", "Concede it"] {
+    wait(500ms)
+    tab.tap(label)
+  }
+
   tab.tap("Open session 2")
   expect tab.has_text(css(".terms"), "You conceded A Neutral Clerk.")
 }
@@ -109,5 +114,5 @@ test "a double click on the gavel never concedes, though an offer comes under th
 
   pointer = BoundingBox { ..gavel, y: gavel.y + gavel.height / 2.0, height: 1.0 }
   expect tab.bounding_boxes(css(".offer")).any(offer => offer.overlaps(pointer))
-  expect offers_in(tab).size == 4
+  expect offers_in(tab).size == 4 and tab.count(css("dialog")) == 0
 }

@@ -16,9 +16,14 @@ pub fn leave_office(game: Game) { _ = replace_game(game, none) }
 
 // Returns false if this tab had fallen behind, so that the move was dropped.
 pub fn play(move: Move) -> ignorable Bool {
-  shown = copy @current
+  shown = copy @current else return false
+  play_in(shown, move)
+}
+
+// The same, for a move that was chosen in a game that may since have changed.
+pub fn play_in(shown: Game, move: Move) -> ignorable Bool {
   var next = copy shown
-  if edit next is some(game) { game.play(move) }
+  next.play(move)
   replace_game(shown, next)
 }
 

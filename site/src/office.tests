@@ -1,10 +1,10 @@
 import test_tabs { css, open_tab, role, wait }
 import ./agenda { Agenda }
-import ./chairs { bully, declare, meddle, played, yield_sometimes }
+import ./chairs { bully, declare, meddle, played, untouched, yield_sometimes }
 import ./game { Stage }
 import ./standing_orders { StandingOrder }
 import ./troubles { almanac }
-import ./visits { first_session, offers_in, order_in, proceed, resume, vote_through }
+import ./visits { first_session, give_up, offers_in, order_in, proceed, resume, vote_through }
 
 // The first release wrote these. Whatever is asked of a save later, they have to go on opening.
 const old_voting: Str = embed "saves/voting.json"
@@ -221,7 +221,8 @@ fn changes_to_the_save() -> List<(Game?, List<Text>)> {
     (at_stage(:planning), ["Resign", "Hand in the gavel"]),
     (at_stage(:voting(1)), ["Next vote"]),
     (at_stage(:aftermath), ["Open session 2"]),
-    (at_stage(:aftermath), ["Concede The Open Drawer"]),
+    (at_stage(:aftermath), ["Concede The Open Drawer", "Concede it"]),
+    (untouched(5), ["Face the council", "Accept removal"]),
     (at_stage(:farewell), ["Chair another council"]),
   ]
 }
@@ -247,11 +248,11 @@ test "a tab that hasn't seen one concession can't make another" with test_tabs {
   wait(500ms)
 
   // Only a save that's written unheard leaves a tab behind, so the first tab's is played again.
-  proceed(first, "Concede The Open Drawer")
+  give_up(first, :open_drawer)
   conceded = first.stored(:local, "term")
   second.store(:local, "term", save_of(at_stage(:aftermath)))
   second.store(:local, "term", conceded, is_heard: false)
-  proceed(second, "Concede No Quiet Words")
+  give_up(second, :no_quiet_words)
   expect second.stored(:local, "term") == conceded
   for tab in [first, second] {
     expect tab.texts(css(".terms b")) == ["You conceded The Open Drawer."]

@@ -1,8 +1,9 @@
-// The questions that come before a concession, and before a removal that one could prevent.
-import test_tabs { BoundingBox, BrowserTab, css, wait }
+import test_tabs { BoundingBox, BrowserTab, css, open_tab, wait }
 import ./chairs { untouched }
-import ./game { Game }
-import ./visits { Screen, laptop, offers_in, phone, proceed, resume_on }
+import ./standing_orders { StandingOrder }
+import ./visits {
+  Screen, give_up, laptop, offers_in, phone, proceed, resume, resume_on, vote_through,
+}
 
 with test_tabs
 
@@ -17,14 +18,15 @@ fn before_result(session: Int) -> Game {
 
 // Presses the middle of a place in the window, whatever has come to be there.
 fn press_at(tab: BrowserTab, screen: Screen, place: BoundingBox) {
-  page = css("html")
-  x = place.x + place.width / 2.0
-  y = place.y + place.height / 2.0 - tab.bounding_box(page).y
+  front = css(if tab.count(css("dialog")) > 0 { "dialog" } else { "html" })
+  corner = tab.bounding_box(front)
+  x = place.x + place.width / 2.0 - corner.x
+  y = place.y + place.height / 2.0 - corner.y
   if screen.has_touch {
-    tab.finger_down(page, x, y)
+    tab.finger_down(front, x, y)
     tab.finger_up()
   } else {
-    tab.point_at(page, x, y)
+    tab.point_at(front, x, y)
     tab.pointer_down()
     tab.pointer_up()
   }
@@ -69,4 +71,112 @@ test "nor do ten presses of Enter" {
   expect not tab.is_visible("A Cautionary Tale")
   tab.reload()
   expect stones_in(tab) == "7 of 7" and offers_in(tab).size == 4
+}
+
+test "each offer asks about its own order and cost, and a yes concedes that one" {
+  order = StandingOrder.all[each(0..4)]
+  tab = resume(untouched(1))
+  proceed(tab, "Concede {order.title}")
+  expect tab.texts(css("dialog :is(h2, p)")) == [
+    "Concede {order.title}?",
+    "From session 2 until your term ends, {order.cost}. This can’t be taken back.",
+  ]
+  expect stones_in(tab) == "2 of 7"
+  proceed(tab, "Concede it")
+  expect stones_in(tab) == "0 of 7"
+    and tab.texts(css(".terms b")) == ["You conceded {order.title}."]
+}
+
+test "facing the council asks while a concession could save the term, and a yes ends it" {
+  tab = resume_on(phone(390, 664), untouched(5))
+  proceed(tab, "Face the council")
+  expect tab.has_text(css("dialog"), "the Chair will be removed")
+  proceed(tab, "Accept removal")
+  expect tab.is_visible("A Cautionary Tale") and tab.bounding_box(css(".top-bar")).y == 0.0
+}
+
+test "declining, Escape or a reload changes nothing, and leaves the offers open" {
+  set_time_limit(2m)
+  tab = resume(untouched(5))
+  before = (tab.screen(), tab.stored(:local, "term"))
+  proceed(tab, each("Concede No Quiet Words", "Face the council"))
+  expect tab.count(css("dialog")) == 1
+  match each(0..3) {
+    0 => tab.click("Go back")
+    1 => tab.press("escape")
+    else => tab.reload()
+  }
+
+  wait(500ms)
+  expect (tab.screen(), tab.stored(:local, "term")) == before
+  give_up(tab, :no_quiet_words)
+  expect stones_in(tab) == "3 of 7"
+  proceed(tab, "Open session 6")
+  expect tab.is_visible("Session 6 of 6") and tab.count(css("dialog")) == 0
+}
+
+test "a yes concedes nothing once another tab has moved on, even to a result with that offer" {
+  set_time_limit(2m)
+  (first, second) = (resume(untouched(1)), open_tab("/"))
+  proceed(first, "Concede No Quiet Words")
+  proceed(second, "Open session 2")
+  if each(false, true) {
+    second.click("Split Rock Nets + Infirmary")
+    vote_through(second)
+    expect offers_in(second).has("No Quiet Words")
+  }
+
+  newest = second.stored(:local, "term")
+  proceed(first, each("Concede it", "Go back"))
+  expect first.stored(:local, "term") == newest and first.is_visible("Session 2 of 6")
+}
+
+test "a yes to being removed does nothing once another tab has conceded" {
+  (first, second) = (resume(untouched(5)), open_tab("/"))
+  proceed(first, "Face the council")
+  give_up(second, :neutral_clerk)
+  proceed(first, "Accept removal")
+  for tab in [first, second] { expect tab.is_visible("Open session 6") }
+}
+
+test "Enter, Space or a held key never says yes, at any pace" {
+  set_time_limit(2m)
+  tab = resume(untouched(5))
+  saved = tab.stored(:local, "term")
+  tab.focus(each("Face the council", "Concede The Open Drawer"))
+  key = each("enter", "space")
+  for gap in [0ms, 100ms, 460ms, 2s] {
+    tab.key_down(key)
+    for _ in 0..3 { tab.key_repeat(key) }
+    tab.key_up(key)
+    for _ in 0..3 {
+      wait(gap)
+      tab.press(key)
+    }
+  }
+
+  expect tab.stored(:local, "term") == saved
+}
+
+// The gavel is at its highest when the page is scrolled to its end.
+test "on any screen, a question's yes is in view, and above any place where the gavel can be" {
+  set_time_limit(3m)
+  tab = resume_on(Screen { ..laptop, has_touch: each(true, false) }, untouched(5))
+  sizes = [
+    (320, 568), (390, 664), (390, 844), (568, 260), (667, 375), (683, 384), (844, 390), (900, 1700),
+    (1024, 300), (1366, 768), (1200, 1700), (2160, 3840),
+  ]
+  for (width, height) in sizes {
+    tab.resize(width, height)
+    tab.scroll_by(css("html"), 0.0, 5000.0)
+    gavel = tab.bounding_box(css(".gavel"))
+    expect gavel.y + gavel.height <= F64(height)
+    for label in ["Face the council", "Concede One Question at a Time"] {
+      proceed(tab, label)
+      (question, yes) = (tab.bounding_box(css("dialog")), tab.bounding_box(css("dialog .danger")))
+      expect question.y >= 0.0 and question.y + question.height <= gavel.y
+      expect yes.y + yes.height <= question.y + question.height
+      tab.press("escape")
+    }
+  }
 }

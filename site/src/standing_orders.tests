@@ -27,7 +27,7 @@ test "both orders are named, and none is before a concession" {
   tab.click("Split Rock Nets + Infirmary")
   vote_through(tab)
   expect tab.has_text(css(".terms"), "1 concession left.")
-  for label in ["Concede No Quiet Words", "Open session 3"] { proceed(tab, label) }
+  for label in ["Concede No Quiet Words", "Concede it", "Open session 3"] { proceed(tab, label) }
   expect tab.texts(css(".in-force")) == [
     "In force: The Open Drawer (nothing can be shelved) and No Quiet Words (nobody can be sounded out).",
   ]

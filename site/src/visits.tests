@@ -44,7 +44,7 @@ pub fn first_session() -> BrowserTab { resume(Game(1, :seal)) }
 // The second session of that game, once an order has been conceded in the first.
 pub fn bound_by(order: StandingOrder) -> BrowserTab {
   tab = resume(untouched(1))
-  proceed(tab, "Concede {order.title}")
+  give_up(tab, order)
   proceed(tab, "Open session 2")
   tab
 }
@@ -56,6 +56,11 @@ pub fn offers_in(tab: BrowserTab) -> List<Text> { tab.texts(css(".offer strong")
 pub fn proceed(tab: BrowserTab, label: Str) {
   tab.click(label)
   wait(500ms)
+}
+
+// Chooses an offer, and says yes to its question.
+pub fn give_up(tab: BrowserTab, order: StandingOrder) {
+  for label in ["Concede {order.title}", "Concede it"] { proceed(tab, label) }
 }
 
 pub fn vote_through(tab: BrowserTab) {
