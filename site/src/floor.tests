@@ -1,5 +1,6 @@
-import test_tabs { css }
-import ./visits { first_session, proceed, works_in }
+import test_tabs { BrowserTab, css }
+import ./game { Game }
+import ./visits { Screen, first_session, phone, proceed, resume_on, works_in }
 
 with test_tabs
 
@@ -47,4 +48,31 @@ test "Cleo's secret upsets the forecast that the nets beat the cistern" {
   proceed(tab, "Call the vote")
   proceed(tab, "Next vote")
   expect tab.texts(css(".lobby.won .label")) == ["Cistern"] and tab.count(css(".upset")) == 1
+}
+
+// Both sides' tallies and the whole gavel are in the window, and the gavel covers neither.
+fn check_vote_is_in_view(tab: BrowserTab, screen: Screen) {
+  (tally, gavel) = (tab.bounding_box(css(".lobbies")), tab.bounding_box(css(".gavel")))
+  for box in [tally, gavel] {
+    expect box.y >= 0.0 and box.y + box.height <= F64(screen.height)
+  }
+
+  expect not tally.overlaps(gavel)
+}
+
+test "each vote is in view on a phone that's held sideways, or a laptop that's zoomed to 200%" {
+  set_time_limit(2m)
+  screen =
+    each(phone(844, 390), phone(667, 375), phone(915, 412), Screen { width: 683, height: 384 })
+  tab = resume_on(screen, Game(1, :seal))
+  for (label, tally) in [
+    ("Call the vote", "4 Do Nothing, 5 Rock Nets"),
+    ("Next vote", "5 Rock Nets, 4 Soil Beds"),
+    ("Next vote", "3 Rock Nets, 6 Survey"),
+    ("Next vote", "5 Survey, 4 Cistern"),
+  ] {
+    proceed(tab, label)
+    expect tab.texts(css(".lobby")).join(", ") == tally
+    check_vote_is_in_view(tab, screen)
+  }
 }
