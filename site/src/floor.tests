@@ -1,6 +1,9 @@
-import test_tabs { BrowserTab, css }
+import json
+import test_tabs { BrowserTab, css, wait }
+import ./agenda { Change }
 import ./game { Game }
-import ./visits { Screen, first_session, phone, proceed, resume_on, works_in }
+import ./office { Saved }
+import ./visits { Screen, first_session, laptop, phone, proceed, resume_on, works_in }
 
 with test_tabs
 
@@ -74,5 +77,33 @@ test "each vote is in view on a phone that's held sideways, or a laptop that's z
     proceed(tab, label)
     expect tab.texts(css(".lobby")).join(", ") == tally
     check_vote_is_in_view(tab, screen)
+  }
+}
+
+// Two bundles make the tallest tallies. The widths are on both sides of each change of layout.
+test "so it is in a window of any shape, wherever the page had been scrolled to" {
+  set_time_limit(3m)
+  var game = Game(1, :seal)
+  for change in [Change.bundle(:nets, :cistern), :bundle(:beds, :survey)] {
+    game.play(:arrange(change))
+  }
+
+  has_touch = each(true, false)
+  tab = resume_on(Screen { ..laptop, has_touch }, game)
+  tab.set_frame_rate(4)
+  for width in [320, 620, 700, 980, 981, 1920] {
+    for height in [260, 400, 560, 900] {
+      tab.resize(width, height)
+      tab.store(:local, "term", json.encode(Saved { game }))
+      for (label, scrolled) in [("Call the vote", 5000.0), ("Next vote", -5000.0)] {
+        tab.focus(label)
+        tab.scroll_by(css("html"), 0.0, scrolled)
+        tab.press("enter")
+        wait(500ms)
+        check_vote_is_in_view(tab, Screen { width, height })
+      }
+
+      expect tab.is_focused("Declare the result")
+    }
   }
 }
