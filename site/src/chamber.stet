@@ -37,7 +37,11 @@ pub view Chamber(game: Game) {
     if shown.is_sacrifice(move) and not await ask_about(shown, move) { return }
     @is_ready = false
     office.play_in(shown, move)
-    if move is :proceed { Window.scroll_to("top") }
+    if move is not :proceed { return }
+    Window.scroll_to("top")
+
+    // In a short window, a vote's tally is out of sight from there.
+    if office.current?.stage is some(:voting(_)) { Window.scroll_into_view("tally") }
   }
 
   <main class="chamber">

@@ -11,7 +11,7 @@
 }
 
 .voter.won { border-color: var(--lamp); }
-.lobbies { display: flex; flex: 1; gap: 0.6rem; }
+.lobbies { display: flex; flex: 1; gap: 0.6rem; scroll-margin-bottom: 0.5rem; }
 
 .lobby {
   display: grid;
@@ -38,6 +38,11 @@
 .count b { margin-inline-end: 0.35rem; font: bold 1.35rem var(--font-heading); }
 .count.lost b { color: #7a6a58; font-weight: normal; }
 .count.lost :global(.tag) { text-decoration: line-through; }
+
+/* In one column, the gavel is pinned below the tally, so scrolling to that leaves room for it. */
+@media (max-width: 980px) {
+  .lobbies { scroll-margin-bottom: 5rem; }
+}
 
 @media (prefers-reduced-motion: no-preference) {
   .voter { transition: left 0.7s ease-in-out, border-color 0.7s; animation: cross 0.7s ease-out; }

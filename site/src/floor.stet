@@ -16,7 +16,7 @@ pub view Floor(division: Division) {
       </div>
     }
   </div>
-  <div class="lobbies" key={division.challenger.number()}>
+  <div class="lobbies" id="tally" key={division.challenger.number()}>
     for side in Side.all {
       <div class="panel lobby" class.won={side == division.winning_side()}>
         <strong>{division.tally(side)}</strong>
