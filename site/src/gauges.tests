@@ -1,5 +1,6 @@
-import test_tabs { css }
-import ./visits { first_session, proceed, tips_by_keyboard, vote_through }
+import test_tabs { css, role, wait }
+import ./chairs { untouched }
+import ./visits { first_session, phone, proceed, resume_on, tips_by_keyboard, vote_through }
 
 with test_tabs
 
@@ -41,4 +42,13 @@ test "the keyboard can find out whose stones are in the jar" {
   vote_through(tab)
   proceed(tab, "Open session 2")
   expect tips_by_keyboard(tab).has("Stones from Cleo, Dov")
+}
+
+test "so can a finger, with one tap" {
+  (session, names) = each((5, "Dov, Esme, Fitz"), (3, "Cleo"))
+  tab = resume_on(phone(390, 844), untouched(session - 1))
+  proceed(tab, "Open session {session}")
+  tab.tap(css(".jar"))
+  wait(2s)
+  expect tab.texts(role(:tooltip)) == ["Stones from {names}"]
 }
