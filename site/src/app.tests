@@ -1,11 +1,13 @@
-import test_tabs { BrowserTab, css, open_tab }
+import test_tabs { BrowserTab, css, open_tab, role }
 import ./chairs { bully, meddle, yield_sometimes }
 import ./game { Game, Stage, forecast }
 import ./jar
 import ./measures { Cause }
 import ./repeats { many_later_sessions }
 import ./speech { Legacy }
-import ./visits { first_session, order_in, proceed, resume, tips_by_keyboard, vote_through }
+import ./visits {
+  first_session, order_in, phone, proceed, resume, resume_on, tips_by_keyboard, vote_through,
+}
 
 with test_tabs
 
@@ -185,17 +187,42 @@ test "a save whose votes have been doctored is refused" {
   expect tab.count(css(".aim")) == 3
 }
 
+// A game whose screen at this stage has every kind of tooltip that the stage can have.
+fn full_of_tips(stage: Stage) -> Game {
+  var game = Game(0, :seal)
+  while not game.agenda.order.has(:single(:exodus)) { game.play(:proceed) }
+  while game.stage != stage { game.play(:proceed) }
+  game
+}
+
+// How many of these elements have a tooltip that isn't among those that were told.
+fn count_untold(tab: BrowserTab, selector: Str, told: [Text]) -> Int {
+  tab.count(css(selector + told.map(tip => ":not([data-tip=\"{tip}\"])").join("")))
+}
+
 // The initials on the paper are left out, since their tips only spell out which side they stand on.
 test "whatever a tooltip tells the mouse, one tells the keyboard" {
   set_time_limit(2m)
-  var game = Game(0, :seal)
-  while not game.agenda.order.has(:single(:exodus)) { game.play(:proceed) }
-  stage = each(Stage.planning, :voting(1), :aftermath, :farewell)
-  while game.stage != stage { game.play(:proceed) }
-  tab = resume(game)
+  tab = resume(full_of_tips(each(Stage.planning, :voting(1), :aftermath, :farewell)))
   expect tab.count(css(".work[data-tip]")) > 0 and tab.count(css(".scar[data-tip]")) > 0
   tips = tips_by_keyboard(tab)
   told = tips + tips.flat_map(tip => tip.split_text(" › ").list().map(step => Text(step)))
-  untold = "[data-tip]:not(.initial)" + told.map(tip => ":not([data-tip=\"{tip}\"])").join("")
-  expect tab.count(css(untold)) == 0
+  expect count_untold(tab, "[data-tip]:not(.initial)", told) == 0
+}
+
+// The window is tall, so that nothing has to be scrolled to. Most drawings are too thin to hit by
+// their boxes, so the bell's tower stands for them all.
+test "whatever a tooltip tells the mouse, one tap tells a finger" {
+  set_time_limit(3m)
+  stage = each(Stage.planning, :voting(1), :aftermath, :farewell)
+  tab = resume_on(phone(390, 2000), full_of_tips(stage))
+  tipped = ":is([data-tip]:not(.panorama *), [data-work=bell])"
+  var told = List<Text>()
+  for box in tab.bounding_boxes(css(tipped)) {
+    tab.finger_down(css("html"), box.x + box.width / 2.0, box.y + box.height / 3.0)
+    tab.finger_up()
+    told.extend(tab.texts(role(:tooltip)))
+  }
+
+  expect count_untold(tab, tipped, told) == 0
 }
