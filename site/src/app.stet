@@ -7,6 +7,7 @@ import ./office
 import ./chamber { Chamber }
 import ./questions
 import ./standing_orders { StandingOrder }
+import ./tap_tips { TapTip, show_tip }
 import ./top_bar { TopBar }
 import ./welcome { Welcome }
 
@@ -28,7 +29,7 @@ claim before office.replace_game(shown, next) {
 claim never uses Storage.set except [office.replace_game]
 
 view Page() {
-  <div class="dark" id="top">
+  <div class="dark" id="top" on.pointerup={show_tip(event)}>
     if office.current is some(game) { <TopBar game={game}/> }
     match office.current {
       none => <Welcome/>
@@ -37,5 +38,6 @@ view Page() {
     }
     <dialog.ConfirmDialog/>
     <tooltips.Tooltips/>
+    <TapTip/>
   </div>
 }

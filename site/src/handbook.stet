@@ -28,7 +28,7 @@ pub view Handbook() {
     </dd>
     <dt>"Don’t get noticed"</dt>
     <dd>
-      "If a majority preferred a member’s first choice to the winner, that member accuses you, and drops a black stone in the jar. Move on with {jar.capacity} stones or more, and you’re out. A member whose first choice passes takes their stones back."
+      "If a majority preferred a member’s first choice to the winner, that member accuses you, and drops a black stone in the jar. Move on with {jar.capacity} stones or more, and you’re out. A member whose first choice passes takes their stones back. Point at the jar, or tap it, to see whose they are."
     </dd>
     <dt>"Concede a standing order"</dt>
     <dd>

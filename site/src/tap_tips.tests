@@ -1,0 +1,33 @@
+import json
+import test_tabs { css, open_tab, role, wait }
+import ./chairs { untouched }
+import ./office { Saved }
+import ./visits { laptop, phone, resume_on }
+
+with test_tabs
+
+test "a tip fits a small phone, and lasts until the next tap, a scroll or a change to the game" {
+  set_time_limit(2m)
+  tab = resume_on(phone(360, 640), untouched(5))
+  tab.tap(css(".suspicion dt"))
+  wait(5s)
+  expect tab.texts(role(:tooltip)) == ["Stones from Dov, Esme, Fitz, Agda, Dov, Esme, Fitz"]
+  box = tab.bounding_box(role(:tooltip))
+  expect box.x >= 0.0 and box.x + box.width <= 360.0 and box.y >= 0.0
+  match each(0..3) {
+    0 => tab.tap(css(".reactions"))
+    1 => tab.scroll_by(css("html"), 0.0, 100.0)
+    else => tab.store(:local, "term", json.encode(Saved { game: untouched(1) }))
+  }
+
+  wait(100ms)
+  expect tab.count(role(:tooltip)) == 0
+}
+
+test "a click with a mouse leaves no tip behind" {
+  tab = resume_on(laptop, untouched(5))
+  tab.click(css(".suspicion"))
+  tab.hover(css(".reactions"))
+  wait(1s)
+  expect tab.count(role(:tooltip)) == 0
+}
