@@ -53,6 +53,12 @@ pub fn order_in(tab: BrowserTab) -> List<Text> { tab.texts(css(".order .label"))
 
 pub fn offers_in(tab: BrowserTab) -> List<Text> { tab.texts(css(".offer strong")) }
 
+// A screen reader only announces text that comes to a live region that was already there. The
+// chamber's own children are the only ones that last from stage to stage.
+pub fn heard_in(tab: BrowserTab) -> Text {
+  tab.texts(css(".chamber > :is([role=status], [aria-live])")).join(" ")
+}
+
 pub fn proceed(tab: BrowserTab, label: Str) {
   tab.click(label)
   wait(500ms)
