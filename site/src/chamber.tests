@@ -13,7 +13,7 @@ import ./prose { names_of }
 import ./standing_orders { StandingOrder }
 import ./town { Season }
 import ./troubles { Trouble, almanac }
-import ./visits { give_up, offers_in, order_in, proceed, resume, works_in }
+import ./visits { give_up, heard_in, offers_in, order_in, proceed, resume, works_in }
 import ./voices
 
 with test_tabs
@@ -52,6 +52,7 @@ test "every screen of a term agrees with a plain model" {
     check_gauges(tab, model)
     check_picture(tab, model)
     check_powers(tab, game.agenda, model)
+    expect heard_in(tab) == ""
     winner = take_votes(tab, game.council(), game.agenda)
     accusers = hear_reactions(tab, game.council(), game.agenda.available(), winner, edit model)
     read_news(tab, winner, trouble, edit model)
@@ -59,10 +60,15 @@ test "every screen of a term agrees with a plain model" {
     expect offers_in(tab) == offers.map(order => Text(order.title))
     expect tab.has_text(css(".gazette"), "stay behind")
       == (model.stones.sum() >= 7 and offers.is_empty())
+    check_announced(tab, result_in_words(winner, accusers, offers, model))
     while game.stage != :aftermath { game.play(:proceed) }
     if seed >= 12 and not offers.is_empty() and (seed % 3 > 0 or model.stones.sum() >= 7) {
       order = offers[seed / 2 % offers.size]
       concede(tab, order, accusers, edit model)
+      check_announced(
+        tab,
+        "You conceded {order.title}. From session {index + 2}, {order.cost}. The jar holds {model.stones.sum()} of 7.",
+      )
       game.play(:concede(order))
     }
 
@@ -81,6 +87,34 @@ test "every screen of a term agrees with a plain model" {
   speech = tab.texts(css(".speech")).join("")
   expect Measure.all.all(work => speech.contains(work.title) == model.built.has(work))
   expect StandingOrder.all.all(order => speech.contains(order.title) == model.orders.has(order))
+}
+
+// It's only said once if there's no other live region to say it again.
+fn check_announced(tab: BrowserTab, words: Str) {
+  expect heard_in(tab) == words
+  expect tab.count(css(".chamber :is([aria-live], [role=status], [role=alert], [role=log])")) == 1
+}
+
+fn result_in_words(
+  winner: Proposal,
+  accusers: [Member],
+  offers: [StandingOrder],
+  model: Model,
+) -> Text {
+  charge = match accusers {
+    [] => "Nobody accuses"
+    [only] => "{only.title} accuses"
+    else => "{names_of(accusers)} accuse"
+  }
+
+  offer = if offers.is_empty() { "No concession" } else { "A concession" }
+  stones = match (model.stones.sum() >= 7, offers.is_empty()) {
+    (false, _) => "The jar holds {model.stones.sum()} of 7."
+    (true, true) => "The jar is full."
+    (true, false) => "The jar is full. Only a concession can save the Chair."
+  }
+
+  "{winner.title()} passed. {charge} you. {offer} is on offer. {stones}"
 }
 
 fn is_bundle(proposal: Proposal) -> Bool { proposal.measures().size > 1 }
@@ -130,10 +164,16 @@ fn take_votes(tab: BrowserTab, council: Council, agenda: Agenda) -> Proposal {
     expect tab.texts(css(".count")) == record
     expect tab.texts(css(".lobby strong")) == ["{noes.size}", "{ayes.size}"]
     expect tab.texts(css(".lobby .label")) == [holder.title(), challenger.title()]
+    loser = if ayes.size > noes.size { holder } else { challenger }
     if ayes.size > noes.size { holder = challenger }
     victors = if ayes.size > noes.size { ayes } else { noes }
     expect tab.texts(css(".lobby.won .label")) == [holder.title()]
     expect tab.texts(css(".voter.won")) == victors.map(member => Text(member.title))
+    upset = if tab.count(css(".proceedings li:last-child .upset")) > 0 { " An upset!" } else { "" }
+    check_announced(
+      tab,
+      "{holder.title()} {victors.size}, {loser.title()} {9 - victors.size}. {names_of(victors)} were in the majority.{upset}",
+    )
     margin = "{victors.size}–{9 - victors.size}"
   }
 
