@@ -17,7 +17,7 @@ pub view Reactions(minutes: Minutes) {
       <div><Portrait member={member} expression={reaction(minutes, member)}/>{member.title}</div>
     }
   </div>
-  <div class="panel reactions" role="status">
+  <div class="panel reactions">
     if minutes.accusations().is_empty() {
       <h2>"Nobody cries foul."</h2>
       <p>

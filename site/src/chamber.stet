@@ -1,6 +1,7 @@
 // The screen on which a session is planned, voted and lived with.
 import icons { Icon }
 import ./aftermath { Gazette, Reactions }
+import ./announcer { Announcer }
 import ./bench { Bench }
 import ./floor { Floor, Proceedings }
 import ./game { Game, Move, forecast }
@@ -18,6 +19,7 @@ pub view Chamber(game: Game) {
   live expected = forecast(@known, game.sounded, game.agenda)
   live outcome = game.history.get(game.session() - 1) else game.outcome()
   live has_forecast = not game.is_bound_by(:neutral_clerk)
+  live guesses = if @has_forecast { @expected.divisions } else { [] }
   var is_ready = false
 
   // The pause keeps the second half of a double click from calling a vote, skipping one, conceding
@@ -45,6 +47,7 @@ pub view Chamber(game: Game) {
   }
 
   <main class="chamber">
+    <Announcer game={game} minutes={@outcome} expected={@guesses}/>
     <div class="scene">
       <Panorama
         town={@town}
@@ -74,7 +77,7 @@ pub view Chamber(game: Game) {
         />
         :voting(shown) => <Proceedings
           taken={@outcome.divisions[..shown]}
-          expected={if @has_forecast { @expected.divisions } else { [] }}
+          expected={@guesses}
           waiting={game.agenda.order[shown + 1..]}
         />
         :aftermath | :farewell => <Gazette game={game} minutes={@outcome}/>

@@ -36,7 +36,7 @@ fn standing_place(division: Division, member: Member) -> Int {
 // `expected` has the clerk's forecasts, if any, and `waiting` the proposals yet to be called.
 pub view Proceedings(taken: [Division], expected: [Division], waiting: [Proposal]) {
   <h2>"The Council Divides"</h2>
-  <ol class="proceedings" aria-live="polite">
+  <ol class="proceedings">
     for i, division in taken key i {
       <li>
         for side in Side.all {
@@ -46,9 +46,7 @@ pub view Proceedings(taken: [Division], expected: [Division], waiting: [Proposal
             <small>{names_of(division.voters(side))}</small>
           </p>
         }
-        if expected.get(i) is some(guess)
-            and guess.holder == division.holder
-            and guess.winner() != division.winner() {
+        if is_upset(division, expected.get(i)) {
           <p class="alarm upset">"An upset! The clerk drops his pen."</p>
         }
       </li>
@@ -60,4 +58,11 @@ pub view Proceedings(taken: [Division], expected: [Division], waiting: [Proposal
       <p class="waiting"><Label proposal={proposal}/></p>
     }
   }
+}
+
+// Whether the clerk forecast this very vote, and got it wrong.
+pub fn is_upset(division: Division, forecast: read Division?) -> Bool {
+  forecast is some(guess)
+    and guess.holder == division.holder
+    and guess.winner() != division.winner()
 }

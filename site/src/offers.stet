@@ -14,7 +14,7 @@ pub view Offers(game: Game, minutes: Minutes, on.concede: StandingOrder) {
 
   // This outlasts its buttons, so that the keyboard's focus has somewhere to go.
   <section class="panel offers" aria-label="Standing orders" tabindex="-1">
-    <p class="terms" role="status">
+    <p class="terms">
       if minutes.concession is some(order) {
         <b>"You conceded {order.title}."</b>
         " From session {game.session() + 1}, {order.cost}."
