@@ -8,12 +8,17 @@ data Tip { words: Text, anchor: floating.Anchor }
 var tip: Tip? = none
 
 task put_away {
+  run while @tip is not none
+
+  await Window.wait_for(["pointerdown", "keydown", "scroll"])
+  @tip = none
+}
+
+// Another tab's move could make the words untrue.
+task forget {
   restart on office.current
 
-  loop {
-    @tip = none
-    await Window.wait_for(["pointerdown", "keydown", "scroll"])
-  }
+  @tip = none
 }
 
 pub fn show_tip(lifted: PointerEvent) {
