@@ -1,12 +1,13 @@
 import test_tabs { BrowserTab, css, open_tab, role }
-import ./chairs { bully, meddle, yield_sometimes }
-import ./game { Game, Stage, forecast }
+import ./chairs { bully, declare, meddle, untouched, yield_sometimes }
+import ./game { Game, Move, Stage, forecast }
 import ./jar
 import ./measures { Cause }
 import ./repeats { many_later_sessions }
 import ./speech { Legacy }
 import ./visits {
-  first_session, order_in, phone, proceed, resume, resume_on, tips_by_keyboard, vote_through,
+  Screen, first_session, laptop, order_in, phone, proceed, resume, resume_on, tips_by_keyboard,
+  vote_through,
 }
 
 with test_tabs
@@ -144,6 +145,22 @@ test "a repeated paper of five fits a laptop, under the longest line or forecast
   tab = resume(each(longest_line, longest_forecast) else panic("300 terms have such a session"))
   tab.click("Same as last time")
   expect order_in(tab).size == 5 and fits_a_laptop(tab, [".heading button", ".repeated", ".gavel"])
+}
+
+test "a paper of five leaves the gavel in view on a laptop's touch screen" {
+  set_time_limit(2m)
+  var bullied = Game(12, :seal)
+  for answer in [Move.proceed, :concede(:open_drawer)] {
+    bully(edit bullied)
+    declare(edit bullied)
+    bullied.play(answer)
+  }
+
+  var repeated = untouched(1)
+  for move in [Move.proceed, :repeat] { repeated.play(move) }
+  bullied.play(:proceed)
+  tab = resume_on(Screen { ..laptop, has_touch: true }, each(bullied, repeated))
+  expect order_in(tab).size == 5 and fits_a_laptop(tab, [".gavel"])
 }
 
 test "the offers fit a laptop, under the most accusations" {
