@@ -88,9 +88,11 @@ test "each stage fits a phone" {
   }
 }
 
-// Whether these parts are all there, and in view without scrolling, on a laptop.
+// Whatever fits a laptop has to do so with a mouse, and with the larger controls of a touch screen.
+const laptops: List<Screen> = [laptop, Screen { ..laptop, has_touch: true }]
+
+// Whether these parts are all there, and in view without scrolling.
 fn fits_a_laptop(tab: BrowserTab, parts: [Str]) -> Bool {
-  tab.resize(1366, 768)
   parts.all(part => {
     boxes = tab.bounding_boxes(css(part))
     boxes.size > 0 and boxes.all(box => box.y >= 0.0 and box.y + box.height <= 768.0)
@@ -115,7 +117,9 @@ fn fullest(stage: Stage, score: fn(Game) -> Int) -> Game {
   seen.max_by(score) else panic("every term has every stage")
 }
 
-test "the first screen fits a laptop" { expect fits_a_laptop(open_tab("/"), [".aim"]) }
+test "the first screen fits a laptop" {
+  expect fits_a_laptop(resume_on(laptops[each(0..2)], none), [".aim"])
+}
 
 test "a ranking of five fits a laptop, under the longest briefing" {
   set_time_limit(2m)
@@ -124,9 +128,8 @@ test "a ranking of five fits a laptop, under the longest briefing" {
     100 * game.agenda.order.size + 10 * orders + game.converts().size
   })
 
-  for game in [Game(1, :seal), busiest] {
-    expect fits_a_laptop(resume(game), [".ranking li:nth-child(5)", ".gavel"])
-  }
+  tab = resume_on(laptops[each(0..2)], each(Game(1, :seal), busiest))
+  expect fits_a_laptop(tab, [".ranking li:nth-child(5)", ".gavel"])
 }
 
 test "a repeated paper of five fits a laptop, under the longest line or forecast" {
@@ -142,7 +145,8 @@ test "a repeated paper of five fits a laptop, under the longest line or forecast
     (jar.stones_after(game.history + [expected]).size >= 7, expected.accusations().size)
   })
 
-  tab = resume(each(longest_line, longest_forecast) else panic("300 terms have such a session"))
+  game = each(longest_line, longest_forecast) else panic("300 terms have such a session")
+  tab = resume_on(laptops[each(0..2)], game)
   tab.click("Same as last time")
   expect order_in(tab).size == 5 and fits_a_laptop(tab, [".heading button", ".repeated", ".gavel"])
 }
@@ -159,7 +163,7 @@ test "a paper of five leaves the gavel in view on a laptop's touch screen" {
   var repeated = untouched(1)
   for move in [Move.proceed, :repeat] { repeated.play(move) }
   bullied.play(:proceed)
-  tab = resume_on(Screen { ..laptop, has_touch: true }, each(bullied, repeated))
+  tab = resume_on(laptops[1], each(bullied, repeated))
   expect order_in(tab).size == 5 and fits_a_laptop(tab, [".gavel"])
 }
 
@@ -172,7 +176,7 @@ test "the offers fit a laptop, under the most accusations" {
     0
   })
 
-  expect fits_a_laptop(resume(game), [".offer", ".gavel"])
+  expect fits_a_laptop(resume_on(laptops[each(0..2)], game), [".offer", ".gavel"])
 }
 
 test "the last screen fits a laptop, with the longest speech for each title" {
@@ -185,7 +189,7 @@ test "the last screen fits a laptop, with the longest speech for each title" {
   })
 
   expect speech.legacy_of(game) == legacy
-  expect fits_a_laptop(resume(game), [".legacy button", ".speech"])
+  expect fits_a_laptop(resume_on(laptops[each(0..2)], game), [".legacy button", ".speech"])
 }
 
 test "a double click on an aim doesn't land on the gavel that takes its place" {
