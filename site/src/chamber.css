@@ -45,5 +45,5 @@
 
 @media (min-width: 981px) and (max-height: 860px) {
   .chamber { padding-bottom: 0.5rem; }
-  .scene { gap: 0.4rem; }
+  .scene, .paper { gap: 0.4rem; }
 }

@@ -79,4 +79,7 @@
 
 @media (min-width: 981px) and (max-height: 860px) {
   .order > :global(li) { padding-block: 0.2rem; }
+
+  /* A touch screen's taller buttons reach into the space around them. */
+  :is(.heading, .order) .tool { margin-block: -0.15rem; }
 }

@@ -27,3 +27,8 @@ h2 { color: var(--lamp); font-size: 1.5rem; }
   .top-bar { justify-content: space-between; }
   .books { flex-basis: 100%; justify-content: space-between; }
 }
+
+/* This leaves room for a touch screen's taller buttons. */
+@media (min-width: 981px) and (max-height: 860px) {
+  .top-bar { padding-block: 0; }
+}
