@@ -1,6 +1,8 @@
 import test_tabs { BrowserTab, css }
-import ./chairs { meddle, played }
-import ./visits { first_session, resume }
+import ./chairs { declare, meddle, played }
+import ./game { Game }
+import ./measures { Proposal }
+import ./visits { first_session, resume, works_in }
 
 with test_tabs
 
@@ -75,4 +77,29 @@ test "the New Town's houses are as large as the old street's, and stand clear of
   doors = tab.bounding_boxes(css("[data-work=exodus] .house > [d^='M7 0']"))
   expect doors.size > 0 and doors.all(door => (door.height - old_doors[0].height).abs() < 0.1)
   expect doors.all(door => door.x + 100.0 < picture.x + picture.width)
+}
+
+// Bundles and orders the session's business as it's listed here, and takes the votes.
+fn call_paper(edit game: Game, paper: [Proposal]) {
+  for proposal in copy game.agenda.order { game.play(:arrange(:split(proposal))) }
+  for position, proposal in paper {
+    if proposal is :bundle(a, b) { game.play(:arrange(:bundle(a, b))) }
+    game.play(:arrange(:reorder(proposal, position)))
+  }
+
+  expect game.agenda.order == paper
+  declare(edit game)
+  game.play(:proceed)
+}
+
+test "six households that move get six lit houses, all in the New Town" {
+  var game = Game(2, :move)
+  call_paper(edit game, [:bundle(:nets, :beds), :single(:survey), :single(:tavern), :nothing])
+  call_paper(edit game, [:single(:nets), :bundle(:beds, :baths), :single(:bridge), :nothing])
+  call_paper(edit game, [:bundle(:nets, :beds), :single(:tramway), :single(:bell), :nothing])
+  call_paper(edit game, [:single(:nets), :bundle(:beds, :owls), :single(:exodus), :nothing])
+  tab = resume(game)
+  expect works_in(tab) == [:survey, :bridge, :tramway, :exodus]
+  expect tab.has_text(css(".speech"), "6 of our 9 households")
+  expect tab.count(css(".house.lit")) == 6 and tab.count(css("[data-work=exodus] .lit")) == 6
 }
