@@ -248,6 +248,9 @@ fn check_picture(tab: BrowserTab, model: Model) {
   expect tab.count(css(".daylight")) == if model.built.has(:dome) { 0 } else { 1 }
   expect tab.count(css(".old-street .lit"))
     == if model.built.has(:exodus) { 0 } else { 9 - model.losses() }
+  expect tab.count(css(".house.lit:not(.chalk *)")) == 9 - model.losses()
+  expect tab.count(css(".chalk .house"))
+    == tab.count(css("[data-planned=exodus]")) * (9 - model.losses())
   expect tab.count(css(".scar")) == model.losses()
   expect tab.count(css(".bunting")) == model.seasons.size - model.losses()
   is_falling = model.seasons.last()?.trouble is some(:rains | :frost | :cough)

@@ -69,14 +69,19 @@ test "the expected winner is only chalked in" {
   expect tab.count(css(".work")) == 0
 }
 
-test "the New Town's houses are as large as the old street's, and stand clear of the edge" {
-  tab = town_that(town => town.has(:exodus))
+test "each household's house in the New Town is full size, and clear of the others and the edge" {
+  set_time_limit(2m)
+  (seed, households) = each((391, 5), (20, 6), (76, 7), (12, 8), (35, 9))
+  tab = resume(played(seed, :seal, (edit it) => meddle(edit it)))
   tab.resize(1366, 768)
   picture = tab.bounding_box(css(".panorama"))
   old_doors = tab.bounding_boxes(css(".old-street .house > [d^='M7 0']"))
-  doors = tab.bounding_boxes(css("[data-work=exodus] .house > [d^='M7 0']"))
-  expect doors.size > 0 and doors.all(door => (door.height - old_doors[0].height).abs() < 0.1)
+  doors = tab.bounding_boxes(css("[data-work=exodus] .lit > [d^='M7 0']"))
+  walls = tab.bounding_boxes(css("[data-work=exodus] .lit > [d^='M0 0']"))
+  expect doors.size == households and tab.count(css(".scar")) == 9 - households
+  expect doors.all(door => (door.height - old_doors[0].height).abs() < 0.1)
   expect doors.all(door => door.x + 100.0 < picture.x + picture.width)
+  expect walls.all(wall => walls.count(other => other.overlaps(wall)) == 1)
 }
 
 // Bundles and orders the session's business as it's listed here, and takes the votes.
