@@ -54,11 +54,13 @@ pub view Panorama(town: Town, planned: [Measure] = [], fresh: [Measure] = []) {
         data-tip={work.title}
         tabindex="0"
       >
-        <Work measure={work}/>
+        <Work measure={work} households={town.households()}/>
       </g>
     }
     for work in planned {
-      <g class="chalk" data-planned={work.name}><Work measure={work}/></g>
+      <g class="chalk" data-planned={work.name}>
+        <Work measure={work} households={town.households()}/>
+      </g>
     }
   </svg>
 }

@@ -1,13 +1,14 @@
 // A drawing of each measure, in its own place in the cave, so that all of them can stand together.
 import ./cave { House, Lamp, Villager }
 import ./measures { Measure }
+import ./town { houses }
 
 const timber = "#c29560"
 const stone = "#b4bfd3"
 const shadow = "#2b1f29"
 const lamplight = "#ffdd8f"
 
-pub view Work(measure: Measure) {
+pub view Work(measure: Measure, households: Int) {
   match measure {
     :nets => <Nets/>
     :scaffold => <Scaffold/>
@@ -20,7 +21,7 @@ pub view Work(measure: Measure) {
     :survey => <Survey/>
     :bridge => <Bridge/>
     :tramway => <Tramway/>
-    :exodus => <Exodus/>
+    :exodus => <Exodus households={households}/>
     :cistern => <Cistern/>
     :baths => <Baths/>
     :bell => <Bell/>
@@ -176,10 +177,16 @@ view Tramway() {
   </g>
 }
 
-view Exodus() {
-  <path d="M1150 305 H1356 l-26 15 l-150 3Z" fill="#231b2c"/>
-  <path d="M1150 305 H1356" stroke="#6a5668" stroke-width="3"/>
-  for (x, y) in [(1178, 305), (1278, 305), (1124, 410), (1224, 410), (1324, 410)] key x {
+// Households build from the start of this list.
+const new_plots: [(Int, Int); houses] = [
+  (1214, 410), (1146, 305), (1258, 305), (1102, 410), (1326, 410), (1314, 305), (1158, 410),
+  (1270, 410), (1202, 305),
+]
+
+view Exodus(households: Int) {
+  <path d="M1134 305 H1374 l-26 15 l-184 3Z" fill="#231b2c"/>
+  <path d="M1134 305 H1374" stroke="#6a5668" stroke-width="3"/>
+  for (x, y) in new_plots[..households] key x {
     <House x={x} y={y} is_lit={true}/>
   }
   for x in [1022, 1043, 1066, 1087] { <Villager x={x}/> }
