@@ -214,9 +214,9 @@ pub fn Agenda.repeated(self, docket: [Measure], may_bundle: Bool, may_shelve: Bo
   order = stand_ins_for(@order, docket, may_bundle)
   drawer = stand_ins_for(@drawer, docket, may_bundle)
   prove every measure: Measure {
-    (order + drawer).sum(it => times_in(it, measure)) == docket.count(it => it == measure)
+    (drawer + order).sum(it => times_in(it, measure)) == docket.count(it => it == measure)
   } by {
-    sum_join(order, drawer, it => times_in(it, measure))
+    sum_join(drawer, order, it => times_in(it, measure))
     prove @places_for(measure.cause) == 1
     prove docket.count(it => it == measure) == Int(is_stand_in(measure, docket))
     prove order.sum(it => times_in(it, measure)) + drawer.sum(it => times_in(it, measure))
@@ -224,8 +224,10 @@ pub fn Agenda.repeated(self, docket: [Measure], may_bundle: Bool, may_shelve: Bo
   }
 
   prove drawer.count(it => it is :nothing) == 0
-  proof count_join(order, drawer, it => it is :nothing)
-  if may_shelve { Agenda { order, drawer } } else { Agenda { order: order + drawer, drawer: [] } }
+  proof count_join(drawer, order, it => it is :nothing)
+
+  // What can't be shelved goes first, since a late place would favor it.
+  if may_shelve { Agenda { order, drawer } } else { Agenda { order: drawer + order, drawer: [] } }
 }
 
 fn stand_ins_for(earlier: [Proposal], docket: [Measure], may_bundle: Bool) -> List<Proposal> {

@@ -20,7 +20,7 @@ pub view Handbook() {
     </dd>
     <dt>"Same as last time"</dt>
     <dd>
-      "From session 2, this button replaces your arrangement with the order, bundles and drawer that you last called the vote on. Each cause’s step stands in for its last one, and the comfort for the last comfort. A bundle comes split if it would have a final step or break a standing order, and under The Open Drawer, what you shelved goes to the end of the paper."
+      "From session 2, this button replaces your arrangement with the order, bundles and drawer that you last called the vote on. Each cause’s step stands in for its last one, and the comfort for the last comfort. A bundle comes split if it would have a final step or break a standing order, and under The Open Drawer, what you shelved goes to the top of the paper."
     </dd>
     <dt>"Sound people out"</dt>
     <dd>

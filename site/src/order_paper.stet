@@ -93,7 +93,7 @@ fn repeat_remark(game: Game) -> Text {
   }
 
   if game.agenda.drawer.size < last.drawer.size {
-    exceptions.push("The Open Drawer puts what was shelved last")
+    exceptions.push("The Open Drawer puts what was shelved first")
   }
 
   if exceptions.is_empty() {

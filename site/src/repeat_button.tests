@@ -6,7 +6,7 @@ import ./game { Game }
 import ./office { Saved }
 import ./repeats { many_later_sessions }
 import ./standing_orders { StandingOrder }
-import ./visits { bound_by, first_session, order_in, proceed, resume, vote_through }
+import ./visits { bound_by, first_session, give_up, order_in, proceed, resume, vote_through }
 
 with test_tabs
 
@@ -93,6 +93,21 @@ test "the drawer is repeated in its order, and outlasts a reload" {
   }
 }
 
+test "under The Open Drawer, what was shelved goes first, and the line says so" {
+  tab = first_session()
+  for title in ["Survey", "Soil Beds", "Cistern"] { proceed(tab, "Shelve {title}") }
+  vote_through(tab)
+  expect tab.has_text(css(".gazette h2"), "Rock Nets")
+  give_up(tab, :open_drawer)
+  for label in ["Open session 2", button] { proceed(tab, label) }
+  expect order_in(tab) == ["Survey", "Soil Beds", "Infirmary", "Do Nothing", "Scaffold"]
+  expect drawer_in(tab).is_empty()
+  expect line_in(tab) == "Arranged as last time, but The Open Drawer puts what was shelved first."
+  vote_through(tab)
+  expect tab.has_text(css(".gazette h2"), "Scaffold")
+  expect tab.texts(css(".accusation b")) == ["Gwen", "Hob", "Ines"]
+}
+
 test "the button replaces what was arranged, keeps the soundings, and does no more a second time" {
   tab = resume(opening(2))
   for label in ["Cleo", "Sound out Cleo", "Shelve Rock Nets + Infirmary"] { proceed(tab, label) }
@@ -123,12 +138,12 @@ test "the line says which rule kept something from being repeated" {
   cases: List<(StandingOrder?, Bool, Text)> = [
     (:one_question, false, "One Question at a Time forbids bundles"),
     (:one_question, true, "One Question at a Time forbids bundles"),
-    (:open_drawer, false, "The Open Drawer puts what was shelved last"),
+    (:open_drawer, false, "The Open Drawer puts what was shelved first"),
     (none, true, "a final step can’t be bundled"),
     (
       :open_drawer,
       true,
-      "a final step can’t be bundled and The Open Drawer puts what was shelved last",
+      "a final step can’t be bundled and The Open Drawer puts what was shelved first",
     ),
   ]
   for (conceded, has_final, exception) in cases {

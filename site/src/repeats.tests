@@ -70,13 +70,13 @@ test "a shelved bundle is repeated in the drawer" {
   expect paper(game) == "Do Nothing, Scaffold + Infirmary" and drawer(game) == "Soil Beds + Survey"
 }
 
-test "under The Open Drawer, what was shelved comes last, in the drawer's order" {
+test "under The Open Drawer, what was shelved comes first, in the drawer's order" {
   var game = untouched(1)
   game.play(:proceed)
   _ = pass(edit game, [:shelve(:single(:beds)), :shelve(:bundle(:nets, :clinic))])
   game.play(:concede(:open_drawer))
   open_and_repeat(edit game)
-  expect paper(game) == "Do Nothing, Tramway, Soil Beds, Rock Nets + Bathhouse"
+  expect paper(game) == "Soil Beds, Rock Nets + Bathhouse, Do Nothing, Tramway"
   expect drawer(game) == ""
 }
 
@@ -106,7 +106,9 @@ fn by_hand(take game: Game) -> Game {
   for proposal in copy game.agenda.order { game.play(:arrange(:split(proposal))) }
   business = game.agenda.order.flat_map(proposal => proposal.measures())
   last = copy game.history[game.history.size - 1].agenda
-  for earlier in last.order + last.drawer {
+
+  // What was shelved is placed first, and stays there if it can't be shelved again.
+  for earlier in last.drawer + last.order {
     causes = earlier.measures().map(measure => measure.cause)
     now = business.filter(measure => causes.has(measure.cause)).sorted_by(measure => Int(measure))
     if now is [a, b] { game.play(:arrange(:bundle(a, b))) }
