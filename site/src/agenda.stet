@@ -211,6 +211,12 @@ pub fn Agenda.repeated(self, docket: [Measure], may_bundle: Bool, may_shelve: Bo
     are_alike(result.order, @order) and are_alike(result.drawer, @drawer)
   }
 
+  // If nothing may be shelved, the drawer comes before the rest.
+  claim if not may_shelve
+      and every proposal in @order + @drawer { not must_split(proposal, docket, may_bundle) } {
+    are_alike(result.order, @drawer + @order)
+  }
+
   order = stand_ins_for(@order, docket, may_bundle)
   drawer = stand_ins_for(@drawer, docket, may_bundle)
   prove every measure: Measure {

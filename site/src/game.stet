@@ -330,8 +330,19 @@ pub fn Game.repeated(self) -> Agenda {
     are_alike(result.order, last.order) and are_alike(result.drawer, last.drawer)
   }
 
+  // Under The Open Drawer, what was shelved comes first.
+  claim if has_conceded(@history, :open_drawer)
+      and not (last.has_bundle() and has_conceded(@history, :one_question))
+      and not bundles_final {
+    are_alike(result.order, last.drawer + last.order)
+  }
+
   docket = docket_after(@seed, @history)
   proof sessions_pair_off(self, docket)
+  prove every order: StandingOrder { @is_bound_by(order) == has_conceded(@history, order) }
+  prove every step in docket { is_due_after(@history, step, almanac(@seed)[@history.size]) }
+  prove last.has_bundle()
+    or every proposal in last.order + last.drawer { proposal is not :bundle(_, _) }
   @history[@history.size - 1].agenda.repeated(
     docket,
     may_bundle: not @is_bound_by(:one_question),
