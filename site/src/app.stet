@@ -11,21 +11,30 @@ import ./tap_tips { TapTip, show_tip }
 import ./top_bar { TopBar }
 import ./welcome { Welcome }
 
-// Whichever control does it, an order is only conceded, or a term that a concession could save
-// given up, once the player has said yes to that very move in that very game.
+// Whichever control does it, an order is only conceded once the player has said yes to conceding
+// that very order, in that very game.
 claim before office.replace_game(shown, next) {
-  if shown is some(earlier) and next is some(later) {
-    every order: StandingOrder {
-      (if has_conceded(later.history, order) and not has_conceded(earlier.history, order) {
-        questions.ask_about(earlier, Move.concede(order)) returned true
-      })
-        and (if earlier.is_offering(order) and later.stage is :farewell {
-          questions.ask_about(earlier, Move.proceed) returned true
-        })
+  every order: StandingOrder {
+    if shown is some(earlier)
+        and next is some(later)
+        and has_conceded(later.history, order)
+        and not has_conceded(earlier.history, order) {
+      questions.ask_about(earlier, Move.concede(order)) returned true
     }
   }
 }
 
+// So it is with facing the council while an order is on offer.
+claim before office.replace_game(shown, next) {
+  if shown is some(earlier)
+      and next is some(later)
+      and later.stage is :farewell
+      and (any order: StandingOrder { earlier.is_offering(order) }) {
+    questions.ask_about(earlier, Move.proceed) returned true
+  }
+}
+
+// There's no other way to change the saved game.
 claim never uses Storage.set except [office.replace_game]
 
 view Page() {
