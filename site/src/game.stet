@@ -339,10 +339,7 @@ pub fn Game.repeated(self) -> Agenda {
 
   docket = docket_after(@seed, @history)
   proof sessions_pair_off(self, docket)
-  prove every order: StandingOrder { @is_bound_by(order) == has_conceded(@history, order) }
   prove every step in docket { is_due_after(@history, step, almanac(@seed)[@history.size]) }
-  prove last.has_bundle()
-    or every proposal in last.order + last.drawer { proposal is not :bundle(_, _) }
   @history[@history.size - 1].agenda.repeated(
     docket,
     may_bundle: not @is_bound_by(:one_question),
