@@ -78,8 +78,8 @@ dialog :is(td, th) { padding-inline: 0.5rem; background: var(--panel); }
   font: bold clamp(0.7rem, 2.4vw, 1rem) / 1.5 var(--font-heading);
 }
 
-/* A laptop's window is short, so this and each screen's own sheet close up to fit it. A touch screen
-   gets the same text as a mouse, where the look would make it larger. */
+/* A laptop's window is short, so this and each screen's own sheet close up to fit it. A touch
+   screen gets the same text as a mouse, where the look would make it larger. */
 @media (min-width: 981px) and (max-height: 860px) {
   body { font-size: 0.875rem; }
   .portrait { max-width: 3.4rem; }

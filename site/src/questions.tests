@@ -158,6 +158,18 @@ test "Enter, Space or a held key never says yes, at any pace" {
   expect tab.stored(:local, "term") == saved
 }
 
+test "declining gives the focus back, and the next question starts at “Go back” again" {
+  tab = resume(untouched(5))
+  label = each("Face the council", "Concede The Open Drawer")
+  tab.focus(label)
+  for _ in 0..2 {
+    tab.press("enter")
+    expect tab.is_focused("Go back")
+    for key in ["tab", "escape"] { tab.press(key) }
+    expect tab.is_focused(label)
+  }
+}
+
 // The gavel is at its highest when the page is scrolled to its end.
 test "on any screen, a question's yes is in view, and above any place where the gavel can be" {
   set_time_limit(3m)
