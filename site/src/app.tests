@@ -6,8 +6,8 @@ import ./measures { Cause }
 import ./repeats { many_later_sessions }
 import ./speech { Legacy }
 import ./visits {
-  Screen, first_session, laptop, order_in, phone, proceed, resume, resume_on, tips_by_keyboard,
-  vote_through,
+  Screen, first_session, laptop, open_save, order_in, phone, proceed, resume, save_in,
+  tips_by_keyboard, vote_through, write_save,
 }
 
 with test_tabs
@@ -28,9 +28,7 @@ test "a game outlasts a reload" {
 }
 
 test "a save that can't be read leads to the first screen" {
-  tab = open_tab("/")
-  tab.store(:local, "term", `{"game":{"seed":"what"}}`)
-  tab.reload()
+  tab = open_save(`{"game":{"seed":"what"}}`)
   expect tab.is_visible("Seal the roof")
 }
 
@@ -118,7 +116,7 @@ fn fullest(stage: Stage, score: fn(Game) -> Int) -> Game {
 }
 
 test "the first screen fits a laptop" {
-  expect fits_a_laptop(resume_on(laptops[each(0..2)], none), [".aim"])
+  expect fits_a_laptop(resume(none, screen: laptops[each(0..2)]), [".aim"])
 }
 
 test "a ranking of five fits a laptop, under the longest briefing" {
@@ -128,7 +126,7 @@ test "a ranking of five fits a laptop, under the longest briefing" {
     100 * game.agenda.order.size + 10 * orders + game.converts().size
   })
 
-  tab = resume_on(laptops[each(0..2)], each(Game(1, :seal), busiest))
+  tab = resume(each(Game(1, :seal), busiest), screen: laptops[each(0..2)])
   expect fits_a_laptop(tab, [".ranking li:nth-child(5)", ".gavel"])
 }
 
@@ -146,7 +144,7 @@ test "a repeated paper of five fits a laptop, under the longest line or forecast
   })
 
   game = each(longest_line, longest_forecast) else panic("300 terms have such a session")
-  tab = resume_on(laptops[each(0..2)], game)
+  tab = resume(game, screen: laptops[each(0..2)])
   tab.click("Same as last time")
   expect order_in(tab).size == 5 and fits_a_laptop(tab, [".heading button", ".repeated", ".gavel"])
 }
@@ -163,7 +161,7 @@ test "a paper of five leaves the gavel in view on a laptop's touch screen" {
   var repeated = untouched(1)
   for move in [Move.proceed, :repeat] { repeated.play(move) }
   bullied.play(:proceed)
-  tab = resume_on(laptops[1], each(bullied, repeated))
+  tab = resume(each(bullied, repeated), screen: laptops[1])
   expect order_in(tab).size == 5 and fits_a_laptop(tab, [".gavel"])
 }
 
@@ -176,7 +174,7 @@ test "the offers fit a laptop, under the most accusations" {
     0
   })
 
-  expect fits_a_laptop(resume_on(laptops[each(0..2)], game), [".offer", ".gavel"])
+  expect fits_a_laptop(resume(game, screen: laptops[each(0..2)]), [".offer", ".gavel"])
 }
 
 test "the last screen fits a laptop, with the longest speech for each title" {
@@ -189,7 +187,7 @@ test "the last screen fits a laptop, with the longest speech for each title" {
   })
 
   expect speech.legacy_of(game) == legacy
-  expect fits_a_laptop(resume_on(laptops[each(0..2)], game), [".legacy button", ".speech"])
+  expect fits_a_laptop(resume(game, screen: laptops[each(0..2)]), [".legacy button", ".speech"])
 }
 
 test "a double click on an aim doesn't land on the gavel that takes its place" {
@@ -202,8 +200,8 @@ test "a double click on an aim doesn't land on the gavel that takes its place" {
 test "a save whose votes have been doctored is refused" {
   tab = first_session()
   vote_through(tab)
-  saved = tab.stored(:local, "term") else panic("the game is saved after every move")
-  tab.store(:local, "term", saved.replace(`"votes":["challenger"`, `"votes":["holder"`))
+  saved = save_in(tab) else panic("the game is saved after every move")
+  write_save(tab, saved.replace(`"votes":["challenger"`, `"votes":["holder"`))
   tab.reload()
   expect tab.count(css(".aim")) == 3
 }
@@ -236,7 +234,7 @@ test "whatever a tooltip tells the mouse, one tells the keyboard" {
 test "whatever a tooltip tells the mouse, one tap tells a finger" {
   set_time_limit(3m)
   stage = each(Stage.planning, :voting(1), :aftermath, :farewell)
-  tab = resume_on(phone(390, 2000), full_of_tips(stage))
+  tab = resume(full_of_tips(stage), screen: phone(390, 2000))
   tipped = ":is([data-tip]:not(.panorama *), [data-work=bell])"
   var told = List<Text>()
   for box in tab.bounding_boxes(css(tipped)) {

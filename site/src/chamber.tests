@@ -1,19 +1,19 @@
 // Whole terms are played on the page, and compared with a plain model. That starts from what things
 // are worth to the members, and has its own code for the votes, the jar, the offers and the town.
-import json
 import test_tabs { BrowserTab, css }
 import ./agenda { Agenda }
 import ./chairs { meddle, scheme }
 import ./measures { Cause, Measure, Proposal }
 import ./members { Member }
 import ./news
-import ./office { Saved }
 import ./opinions { Council, Mind }
 import ./prose { names_of }
 import ./standing_orders { StandingOrder }
 import ./town { Season }
 import ./troubles { Trouble, almanac }
-import ./visits { give_up, heard_in, offers_in, order_in, proceed, resume, works_in }
+import ./visits {
+  give_up, heard_in, offers_in, order_in, proceed, resume, save_of, works_in, write_save,
+}
 import ./voices
 
 with test_tabs
@@ -47,7 +47,7 @@ test "every screen of a term agrees with a plain model" {
   tab = resume(game)
   for index, trouble in almanac(seed) {
     if seed % 2 == 0 { meddle(edit game) } else if seed < 12 { scheme(edit game) }
-    tab.store(:local, "term", json.encode(Saved { game }))
+    write_save(tab, save_of(game))
     expect order_in(tab) == game.agenda.order.map(proposal => proposal.title())
     check_gauges(tab, model)
     check_picture(tab, model)

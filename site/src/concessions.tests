@@ -3,7 +3,7 @@ import ./game { Game, Move }
 import ./jar
 import ./speech
 
-fn stones_in(game: Game) -> List<Member> { jar.stones_after(game.history) }
+fn stones_of(game: Game) -> List<Member> { jar.stones_after(game.history) }
 
 // The latest winner, and who accused the Chair over it.
 fn result_of(game: Game) -> (Text, List<Member>) {
@@ -15,7 +15,7 @@ test "after One Question at a Time, neither the clerk nor the Chair bundles anyt
   var game = untouched(1)
   expect result_of(game) == ("Survey", [:cleo, :dov]) and game.offers() == StandingOrder.all
   game.play(:concede(:one_question))
-  expect stones_in(game).is_empty() and game.town().has(:survey) and game.offers().is_empty()
+  expect stones_of(game).is_empty() and game.town().has(:survey) and game.offers().is_empty()
   game.play(:proceed)
   game.play(:arrange(:bundle(:nets, :beds)))
   expect game.agenda.order.map(proposal => proposal.title())
@@ -40,10 +40,10 @@ test "shelving is answered by The Open Drawer alone, even beside a bundle, and o
   game.play(:proceed)
   game.play(:arrange(:shelve(:single(:beds))))
   declare(edit game)
-  expect result_of(game) == ("Bridge", [:dov, :esme]) and stones_in(game).size == 4
+  expect result_of(game) == ("Bridge", [:dov, :esme]) and stones_of(game).size == 4
   expect game.offers() == [:open_drawer]
   game.play(:concede(:open_drawer))
-  expect stones_in(game) == [:cleo, :dov]
+  expect stones_of(game) == [:cleo, :dov]
   game.play(:proceed)
   for proposal in copy game.agenda.order { game.play(:arrange(:shelve(proposal))) }
   expect game.agenda.drawer.is_empty()
@@ -58,15 +58,15 @@ test "a bundle is answered by One Question at a Time alone, and stays built" {
   expect result_of(game) == ("Bridge + Bathhouse", [:dov, :esme, :fitz])
   expect game.offers() == [:one_question]
   game.play(:concede(:one_question))
-  expect stones_in(game) == [:cleo] and game.town().has(:bridge) and game.town().has(:baths)
+  expect stones_of(game) == [:cleo] and game.town().has(:bridge) and game.town().has(:baths)
 }
 
 test "a concession saves a Chair whose jar is full, but none follows session six" {
   var game = untouched(5)
-  expect result_of(game) == ("Tramway", [:agda, :dov, :esme, :fitz]) and stones_in(game).size == 7
+  expect result_of(game) == ("Tramway", [:agda, :dov, :esme, :fitz]) and stones_of(game).size == 7
   expect game.offers() == StandingOrder.all
   game.play(:concede(:neutral_clerk))
-  expect stones_in(game) == [:dov, :esme, :fitz]
+  expect stones_of(game) == [:dov, :esme, :fitz]
   game.play(:proceed)
   expect game.session() == 6
   bully(edit game)
@@ -78,7 +78,7 @@ test "a Chair who has moved on from a full jar can't concede" {
   var game = untouched(5)
   game.play(:proceed)
   game.play(:concede(:neutral_clerk))
-  expect speech.legacy_of(game) is :disgraced and stones_in(game).size == 7
+  expect speech.legacy_of(game) is :disgraced and stones_of(game).size == 7
 }
 
 test "there's no third concession" {
@@ -91,11 +91,11 @@ test "there's no third concession" {
   expect result_of(game) == ("Bridge", [:cleo, :dov, :esme, :fitz])
   expect game.offers() == [:one_question, :no_quiet_words, :neutral_clerk]
   game.play(:concede(:no_quiet_words))
-  expect stones_in(game).is_empty()
+  expect stones_of(game).is_empty()
   game.play(:proceed)
   declare(edit game)
   expect result_of(game) == ("Tramway", [:dov, :esme, :fitz])
-  expect stones_in(game).size == 3 and game.offers().is_empty()
+  expect stones_of(game).size == 3 and game.offers().is_empty()
 }
 
 test "nothing is offered once a final step has passed" {
@@ -122,7 +122,7 @@ test "a concession takes out the new stones, and leaves the rest of the term as 
         continue
       }
 
-      expect stones_in(after) + result_of(game).1 == stones_in(game) and after.ending() is none
+      expect stones_of(after) + result_of(game).1 == stones_of(game) and after.ending() is none
       expect result_of(after) == result_of(game) and after.town() == game.town()
     }
 

@@ -1,6 +1,6 @@
 import test_tabs { css }
 import ./chairs { bully, played, scheme, untouched }
-import ./visits { first_session, proceed, resume, vote_through, works_in }
+import ./visits { first_session, jar_gauge_in, proceed, resume, vote_through, works_in }
 
 with test_tabs
 
@@ -11,7 +11,7 @@ test "a whole term, which ends when the jar fills" {
     vote_through(tab)
     if session == 2 {
       expect tab.has_text(css(".forgiven"), "their way, Dov took back")
-      expect tab.texts(css(".suspicion dd")) == ["1 of 7"]
+      expect jar_gauge_in(tab) == "1 of 7"
     }
 
     proceed(tab, "Open session {session + 1}")
@@ -26,7 +26,7 @@ test "a whole term, which ends when the jar fills" {
   expect works_in(tab) == [:nets, :beds, :survey, :bridge, :tramway]
   tab.click("Chair another council")
   tab.click("Move the town")
-  expect works_in(tab).is_empty() and tab.texts(css(".suspicion dd")) == ["0 of 7"]
+  expect works_in(tab).is_empty() and jar_gauge_in(tab) == "0 of 7"
 }
 
 test "a sealed town has no daylight, and keeps its farm" {

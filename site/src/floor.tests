@@ -1,9 +1,9 @@
-import json
 import test_tabs { BrowserTab, css, wait }
 import ./agenda { Change }
 import ./game { Game }
-import ./office { Saved }
-import ./visits { Screen, first_session, laptop, phone, proceed, resume_on, works_in }
+import ./visits {
+  Screen, first_session, laptop, phone, proceed, resume, save_of, works_in, write_save,
+}
 
 with test_tabs
 
@@ -67,7 +67,7 @@ test "each vote is in view on a phone that's held sideways, or a laptop that's z
   set_time_limit(2m)
   screen =
     each(phone(844, 390), phone(667, 375), phone(915, 412), Screen { width: 683, height: 384 })
-  tab = resume_on(screen, Game(1, :seal))
+  tab = resume(Game(1, :seal), screen: screen)
   for (label, tally) in [
     ("Call the vote", "4 Do Nothing, 5 Rock Nets"),
     ("Next vote", "5 Rock Nets, 4 Soil Beds"),
@@ -89,12 +89,12 @@ test "so it is in a window of any shape, wherever the page had been scrolled to"
   }
 
   has_touch = each(true, false)
-  tab = resume_on(Screen { ..laptop, has_touch }, game)
+  tab = resume(game, screen: Screen { ..laptop, has_touch })
   tab.set_frame_rate(4)
   for width in [320, 620, 700, 980, 981, 1920] {
     for height in [260, 400, 560, 900] {
       tab.resize(width, height)
-      tab.store(:local, "term", json.encode(Saved { game }))
+      write_save(tab, save_of(game))
       for (label, scrolled) in [("Call the vote", 5000.0), ("Next vote", -5000.0)] {
         tab.focus(label)
         tab.scroll_by(css("html"), 0.0, scrolled)

@@ -1,6 +1,6 @@
 import test_tabs { css, role, wait }
 import ./chairs { untouched }
-import ./visits { first_session, phone, proceed, resume_on, tips_by_keyboard, vote_through }
+import ./visits { first_session, phone, proceed, resume, tips_by_keyboard, vote_through }
 
 with test_tabs
 
@@ -46,7 +46,7 @@ test "the keyboard can find out whose stones are in the jar" {
 
 test "so can a finger, with one tap" {
   (session, names) = each((5, "Dov, Esme, Fitz"), (3, "Cleo"))
-  tab = resume_on(phone(390, 844), untouched(session - 1))
+  tab = resume(untouched(session - 1), screen: phone(390, 844))
   proceed(tab, "Open session {session}")
   tab.tap(css(".jar"))
   wait(2s)

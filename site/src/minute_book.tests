@@ -1,8 +1,6 @@
-import json
 import test_tabs { css, open_tab }
 import ./game { Game }
-import ./office { Saved }
-import ./visits { bound_by, first_session, proceed, resume, vote_through }
+import ./visits { bound_by, first_session, proceed, resume, save_of, vote_through, write_save }
 
 with test_tabs
 
@@ -54,7 +52,7 @@ test "an open book shows the session that was picked, if it's still there, and o
   tab = resume(after_sessions(before))
   tab.click("Minutes")
   if picked > 0 { tab.click("Session {picked}") }
-  tab.store(:local, "term", json.encode(Saved { game: after_sessions(after) }))
+  write_save(tab, save_of(after_sessions(after)))
   pages = ["The book is blank.", "Resolved: Survey", "Resolved: Soil Beds", "Resolved: Bridge"]
   expect tab.has_text(css("dialog"), pages[if 0 < picked <= after { picked } else { after }])
 }

@@ -1,12 +1,11 @@
-import json
-import test_tabs { BoundingBox, BrowserTab, css, open_blank_tab, wait }
+import test_tabs { BoundingBox, BrowserTab, css, wait }
 import ./chairs { untouched }
-import ./office { Saved }
-import ./visits { first_session, give_up, offers_in, proceed, resume, vote_through, works_in }
+import ./visits {
+  first_session, give_up, jar_gauge_in, jar_tip_in, offers_in, phone, proceed, resume, vote_through,
+  works_in,
+}
 
 with test_tabs
-
-fn jar_in(tab: BrowserTab) -> Text? { tab.attribute(css(".suspicion"), "data-tip") }
 
 test "each offer says what it costs, and what the jar would then hold" {
   tab = resume(untouched(5))
@@ -25,7 +24,7 @@ test "a concession empties the jar of new stones, is reported, and outlasts a re
   expect tab.has_text(css(".terms"), "Or carry on without. 2 concessions left.")
   give_up(tab, :no_quiet_words)
   tab.reload()
-  expect tab.texts(css(".suspicion dd")) == ["0 of 7"] and offers_in(tab).is_empty()
+  expect jar_gauge_in(tab) == "0 of 7" and offers_in(tab).is_empty()
   expect tab.texts(css(".accusation")) == accusations and works_in(tab) == [:survey]
   expect tab.texts(css(".conceded")) == [
     "The Chair then conceded No Quiet Words, and those stones were withdrawn. From now on, nobody can be sounded out.",
@@ -46,9 +45,10 @@ test "a Chair who shelved is offered one order, which leaves the older stones" {
   proceed(tab, "Open session 2")
   tab.click("Shelve Soil Beds")
   vote_through(tab)
-  expect offers_in(tab) == ["The Open Drawer"] and jar_in(tab) == "Stones from Cleo, Dov, Dov, Esme"
+  expect offers_in(tab) == ["The Open Drawer"]
+    and jar_tip_in(tab) == "Stones from Cleo, Dov, Dov, Esme"
   give_up(tab, :open_drawer)
-  expect jar_in(tab) == "Stones from Cleo, Dov"
+  expect jar_tip_in(tab) == "Stones from Cleo, Dov"
 }
 
 test "a full jar isn't called the end while a concession could save the Chair" {
@@ -56,7 +56,7 @@ test "a full jar isn't called the end while a concession could save the Chair" {
   expect tab.texts(css(".verdict")) == ["The jar is full. Only a concession can save the Chair."]
   expect tab.has_text(css(".terms"), "If you don’t, you’ll be removed.")
   give_up(tab, :neutral_clerk)
-  expect jar_in(tab) == "Stones from Dov, Esme, Fitz" and tab.count(css(".verdict")) == 0
+  expect jar_tip_in(tab) == "Stones from Dov, Esme, Fitz" and tab.count(css(".verdict")) == 0
   proceed(tab, "Open session 6")
   expect tab.is_visible("Session 6 of 6")
 }
@@ -77,13 +77,7 @@ test "an order can be conceded by keyboard, and the gavel is then one Tab away" 
 fn phone_at_the_last_vote() -> BrowserTab {
   var game = Game(1, :seal)
   while game.stage != :voting(4) { game.play(:proceed) }
-  tab = open_blank_tab()
-  tab.add_touch_screen()
-  tab.resize(360, 740)
-  tab.visit("/")
-  tab.store(:local, "term", json.encode(Saved { game }))
-  wait(500ms)
-  tab
+  resume(game, screen: phone(360, 740))
 }
 
 test "an order can be conceded on a phone, but not by a tap that was meant for the gavel" {

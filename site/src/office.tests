@@ -4,18 +4,19 @@ import ./chairs { bully, declare, meddle, played, untouched, yield_sometimes }
 import ./game { Stage }
 import ./standing_orders { StandingOrder }
 import ./troubles { almanac }
-import ./visits { first_session, give_up, offers_in, order_in, proceed, resume, vote_through }
+import ./visits {
+  drawer_in, first_session, give_up, jar_gauge_in, offers_in, open_save, order_in, proceed, resume,
+  save_in, save_of, vote_through, write_save,
+}
 
 // The first release wrote these. Whatever is asked of a save later, they have to go on opening.
 const old_voting: Str = embed "saves/voting.json"
 const old_removed: Str = embed "saves/removed.json"
 
 test "games that the first release saved still open" with test_tabs {
-  tab = open_tab("/")
-  tab.store(:local, "term", old_voting)
-  tab.reload()
+  tab = open_save(old_voting)
   expect tab.texts(css(".lobby .label")) == ["Do Nothing", "Rock Nets + Infirmary"]
-  tab.store(:local, "term", old_removed)
+  write_save(tab, old_removed)
   tab.reload()
   expect tab.is_visible("On the Removal of the Chair")
 }
@@ -25,26 +26,21 @@ const old_full_jar: Str = embed "saves/full_jar.json"
 const old_full_jar_removed: Str = embed "saves/full_jar_removed.json"
 
 test "games that were saved before there were standing orders still open" with test_tabs {
-  tab = open_tab("/")
-  tab.store(:local, "term", old_full_jar)
-  tab.reload()
-  expect tab.texts(css(".suspicion dd")) == ["7 of 7"] and offers_in(tab).size == 4
-  tab.store(:local, "term", old_full_jar_removed)
+  tab = open_save(old_full_jar)
+  expect jar_gauge_in(tab) == "7 of 7" and offers_in(tab).size == 4
+  write_save(tab, old_full_jar_removed)
   tab.reload()
   expect tab.is_visible("On the Removal of the Chair")
 }
 
 test "a term that was saved before there was a “Same as last time” gets the button" with test_tabs {
-  tab = open_tab("/")
-  tab.store(:local, "term", old_voting)
-  tab.reload()
-  wait(500ms)
+  tab = open_save(old_voting)
   for label in ["Next vote", "Declare the result", "Open session 3", "Same as last time"] {
     proceed(tab, label)
   }
 
   expect order_in(tab) == ["Do Nothing", "Rock Nets + Bathhouse", "Sun Mirrors"]
-  expect tab.texts(css(".drawer .label")) == ["Bridge"]
+  expect drawer_in(tab) == ["Bridge"]
 }
 
 test "an honest game reads back at every stage" (seed: u32, aim: Cause) {
@@ -52,7 +48,7 @@ test "an honest game reads back at every stage" (seed: u32, aim: Cause) {
   while game.stage != :farewell {
     if game.stage is :planning { meddle(edit game) }
     game.play(:proceed)
-    expect json.try_decode<Saved>(json.encode(Saved { game })) == Saved { game }
+    expect json.try_decode<Saved>(save_of(game)) == Saved { game }
   }
 }
 
@@ -62,11 +58,11 @@ test "so does one whose Chair concedes" (seed: u32) {
     if game.stage is :planning and (seed + game.session()) % 2 == 0 { meddle(edit game) }
     game.play(:sound_out(:cleo))
     yield_sometimes(edit game)
-    expect json.try_decode<Saved>(json.encode(Saved { game })) == Saved { game }
+    expect json.try_decode<Saved>(save_of(game)) == Saved { game }
     game.play(:proceed)
   }
 
-  expect json.try_decode<Saved>(json.encode(Saved { game })) == Saved { game }
+  expect json.try_decode<Saved>(save_of(game)) == Saved { game }
 }
 
 // Whether a good save can still be read once some of its text has been replaced.
@@ -87,12 +83,10 @@ test "a save is refused if a ranking has a proposal that wasn't available" {
   expect not opens_with(old_voting, ranking, `{"single":"owls"},` + ranking)
 }
 
-fn save_of(game: Game) -> Text { json.encode(Saved { game }) }
-
 test "a save with the New Town on its first paper leads to the first screen" with test_tabs {
   tab = open_tab("/")
   for (step, aims) in [("survey", 0), ("exodus", 3)] {
-    tab.store(:local, "term", save_of(Game(1, :move)).replace("survey", step))
+    write_save(tab, save_of(Game(1, :move)).replace("survey", step))
     tab.reload()
     expect tab.count(css(".aim")) == aims
   }
@@ -200,7 +194,7 @@ test "a question left open in one tab can't resign a town begun in another" with
 
 test "picking an aim in a tab that was asleep doesn't erase a game from another" with test_tabs {
   tab = open_tab("/")
-  tab.store(:local, "term", old_voting, is_heard: false)
+  write_save(tab, old_voting, is_heard: false)
   tab.click("Farm the light")
   expect tab.texts(css(".session")) == ["Session 2 of 6"]
 }
@@ -233,12 +227,10 @@ test "a tab that has fallen behind catches up, and changes nothing that it hadn'
   var later = at_stage(:aftermath)
   later.play(:proceed)
   newest = each(later, Game(2, :farm))
-  tab = open_tab("/")
-  tab.store(:local, "term", json.encode(Saved { game: shown }))
-  wait(500ms)
-  tab.store(:local, "term", save_of(newest), is_heard: false)
+  tab = resume(shown)
+  write_save(tab, save_of(newest), is_heard: false)
   for label in clicks { proceed(tab, label) }
-  expect tab.stored(:local, "term") == save_of(newest)
+  expect save_in(tab) == save_of(newest)
   expect order_in(tab) == newest.agenda.order.map(proposal => proposal.title())
 }
 
@@ -249,11 +241,11 @@ test "a tab that hasn't seen one concession can't make another" with test_tabs {
 
   // Only a save that's written unheard leaves a tab behind, so the first tab's is played again.
   give_up(first, :open_drawer)
-  conceded = first.stored(:local, "term")
-  second.store(:local, "term", save_of(at_stage(:aftermath)))
-  second.store(:local, "term", conceded, is_heard: false)
+  conceded = save_in(first)
+  write_save(second, save_of(at_stage(:aftermath)))
+  write_save(second, conceded, is_heard: false)
   give_up(second, :no_quiet_words)
-  expect second.stored(:local, "term") == conceded
+  expect save_in(second) == conceded
   for tab in [first, second] {
     expect tab.texts(css(".terms b")) == ["You conceded The Open Drawer."]
     expect offers_in(tab).is_empty()
@@ -270,7 +262,7 @@ test "a game goes on, with a warning, when the browser can't save it" with test_
 
 test "a save that can't be read is set aside, and not erased, by a new game" with test_tabs {
   tab = open_tab("/")
-  tab.store(:local, "term", "not a game")
+  write_save(tab, "not a game")
   tab.click("Farm the light")
   expect tab.is_visible("Session 1 of 6") and tab.stored(:local, "term.unread") == "not a game"
 }

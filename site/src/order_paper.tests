@@ -3,7 +3,7 @@ import test_tabs { css }
 import ./chairs { bully, yield_sometimes }
 import ./game { forecast }
 import ./measures { Cause }
-import ./visits { first_session, order_in, proceed, resume, vote_through }
+import ./visits { drawer_in, first_session, order_in, proceed, resume, vote_through }
 
 with test_tabs
 
@@ -56,7 +56,7 @@ test "all but one measure can be shelved, and each can be restored" {
   tab.click("Restore Soil Beds")
   expect order_in(tab) == ["Do Nothing", "Cistern", "Soil Beds"]
     and tab.is_visible("Shelve Cistern")
-  expect tab.texts(css(".drawer .label")) == ["Rock Nets", "Survey"]
+  expect drawer_in(tab) == ["Rock Nets", "Survey"]
 }
 
 test "the clerk warns of an agenda that would fill the jar" {

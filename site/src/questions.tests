@@ -2,12 +2,10 @@ import test_tabs { BoundingBox, BrowserTab, css, open_tab, wait }
 import ./chairs { untouched }
 import ./standing_orders { StandingOrder }
 import ./visits {
-  Screen, give_up, laptop, offers_in, phone, proceed, resume, resume_on, vote_through,
+  Screen, give_up, jar_gauge_in, laptop, offers_in, phone, proceed, resume, save_in, vote_through,
 }
 
 with test_tabs
-
-fn stones_in(tab: BrowserTab) -> Text { tab.texts(css(".suspicion dd")).join("") }
 
 // The game with seed 1, with this session's result still to be declared.
 fn before_result(session: Int) -> Game {
@@ -35,7 +33,7 @@ fn press_at(tab: BrowserTab, screen: Screen, place: BoundingBox) {
 test "ten taps in the gavel's place concede nothing" {
   set_time_limit(2m)
   screen = each(phone(390, 664), phone(390, 844), phone(360, 740))
-  tab = resume_on(screen, Game(1, :seal))
+  tab = resume(Game(1, :seal), screen: screen)
   proceed(tab, "Call the vote")
   gavel = tab.bounding_box(css(".gavel"))
   for _ in 0..10 {
@@ -43,12 +41,12 @@ test "ten taps in the gavel's place concede nothing" {
     wait(550ms)
   }
 
-  expect stones_in(tab) == "2 of 7" and offers_in(tab).size == 4
+  expect jar_gauge_in(tab) == "2 of 7" and offers_in(tab).size == 4
 }
 
 test "more clicks on “Declare the result” don't remove the Chair, and a reload leaves the offers" {
   set_time_limit(2m)
-  tab = resume_on(laptop, before_result(5))
+  tab = resume(before_result(5), screen: laptop)
   gavel = tab.bounding_box(css(".gavel"))
   for _ in 0..each(2, 10) {
     press_at(tab, laptop, gavel)
@@ -57,11 +55,11 @@ test "more clicks on “Declare the result” don't remove the Chair, and a relo
 
   expect not tab.is_visible("A Cautionary Tale")
   tab.reload()
-  expect stones_in(tab) == "7 of 7" and offers_in(tab).size == 4
+  expect jar_gauge_in(tab) == "7 of 7" and offers_in(tab).size == 4
 }
 
 test "nor do ten presses of Enter" {
-  tab = resume_on(laptop, before_result(5))
+  tab = resume(before_result(5), screen: laptop)
   tab.focus("Declare the result")
   for _ in 0..10 {
     tab.press("enter")
@@ -70,7 +68,7 @@ test "nor do ten presses of Enter" {
 
   expect not tab.is_visible("A Cautionary Tale")
   tab.reload()
-  expect stones_in(tab) == "7 of 7" and offers_in(tab).size == 4
+  expect jar_gauge_in(tab) == "7 of 7" and offers_in(tab).size == 4
 }
 
 test "each offer asks about its own order and cost, and a yes concedes that one" {
@@ -81,14 +79,14 @@ test "each offer asks about its own order and cost, and a yes concedes that one"
     "Concede {order.title}?",
     "From session 2 until your term ends, {order.cost}. This can’t be taken back.",
   ]
-  expect stones_in(tab) == "2 of 7"
+  expect jar_gauge_in(tab) == "2 of 7"
   proceed(tab, "Concede it")
-  expect stones_in(tab) == "0 of 7"
+  expect jar_gauge_in(tab) == "0 of 7"
     and tab.texts(css(".terms b")) == ["You conceded {order.title}."]
 }
 
 test "facing the council asks while a concession could save the term, and a yes ends it" {
-  tab = resume_on(phone(390, 664), untouched(5))
+  tab = resume(untouched(5), screen: phone(390, 664))
   proceed(tab, "Face the council")
   expect tab.has_text(css("dialog"), "the Chair will be removed")
   proceed(tab, "Accept removal")
@@ -98,7 +96,7 @@ test "facing the council asks while a concession could save the term, and a yes 
 test "declining, Escape or a reload changes nothing, and leaves the offers open" {
   set_time_limit(2m)
   tab = resume(untouched(5))
-  before = (tab.screen(), tab.stored(:local, "term"))
+  before = (tab.screen(), save_in(tab))
   proceed(tab, each("Concede No Quiet Words", "Face the council"))
   expect tab.count(css("dialog")) == 1
   match each(0..3) {
@@ -108,9 +106,9 @@ test "declining, Escape or a reload changes nothing, and leaves the offers open"
   }
 
   wait(500ms)
-  expect (tab.screen(), tab.stored(:local, "term")) == before
+  expect (tab.screen(), save_in(tab)) == before
   give_up(tab, :no_quiet_words)
-  expect stones_in(tab) == "3 of 7"
+  expect jar_gauge_in(tab) == "3 of 7"
   proceed(tab, "Open session 6")
   expect tab.is_visible("Session 6 of 6") and tab.count(css("dialog")) == 0
 }
@@ -126,9 +124,9 @@ test "a yes concedes nothing once another tab has moved on, even to a result wit
     expect offers_in(second).has("No Quiet Words")
   }
 
-  newest = second.stored(:local, "term")
+  newest = save_in(second)
   proceed(first, each("Concede it", "Go back"))
-  expect first.stored(:local, "term") == newest and first.is_visible("Session 2 of 6")
+  expect save_in(first) == newest and first.is_visible("Session 2 of 6")
 }
 
 test "a yes to being removed does nothing once another tab has conceded" {
@@ -142,7 +140,7 @@ test "a yes to being removed does nothing once another tab has conceded" {
 test "Enter, Space or a held key never says yes, at any pace" {
   set_time_limit(2m)
   tab = resume(untouched(5))
-  saved = tab.stored(:local, "term")
+  saved = save_in(tab)
   tab.focus(each("Face the council", "Concede The Open Drawer"))
   key = each("enter", "space")
   for gap in [0ms, 100ms, 460ms, 2s] {
@@ -155,7 +153,7 @@ test "Enter, Space or a held key never says yes, at any pace" {
     }
   }
 
-  expect tab.stored(:local, "term") == saved
+  expect save_in(tab) == saved
 }
 
 test "declining gives the focus back, and the next question starts at “Go back” again" {
@@ -173,7 +171,7 @@ test "declining gives the focus back, and the next question starts at “Go back
 // The gavel is at its highest when the page is scrolled to its end.
 test "on any screen, a question's yes is in view, and above any place where the gavel can be" {
   set_time_limit(3m)
-  tab = resume_on(Screen { ..laptop, has_touch: each(true, false) }, untouched(5))
+  tab = resume(untouched(5), screen: Screen { ..laptop, has_touch: each(true, false) })
   sizes = [
     (320, 568), (390, 664), (390, 844), (568, 260), (667, 375), (683, 384), (844, 390), (900, 1700),
     (1024, 300), (1366, 768), (1200, 1700), (2160, 3840),

@@ -1,12 +1,13 @@
 // "Same as last time" on the page. Its rules are tested in repeats.tests.
-import json
-import test_tabs { BrowserTab, css, open_blank_tab, open_tab, wait }
+import test_tabs { BrowserTab, css, open_tab, wait }
 import ./chairs { untouched }
 import ./game { Game }
-import ./office { Saved }
 import ./repeats { many_later_sessions }
 import ./standing_orders { StandingOrder }
-import ./visits { bound_by, first_session, give_up, order_in, proceed, resume, vote_through }
+import ./visits {
+  bound_by, drawer_in, first_session, give_up, order_in, phone, proceed, resume, save_in, save_of,
+  vote_through, write_save,
+}
 
 with test_tabs
 
@@ -17,7 +18,6 @@ const as_asked = "Arranged as last time, with this session’s business."
 const unbundled: List<Text> = ["Do Nothing", "Rock Nets", "Soil Beds", "Bridge", "Infirmary"]
 
 fn line_in(tab: BrowserTab) -> Text { tab.texts(css(".repeated[role=status]")).join("") }
-fn drawer_in(tab: BrowserTab) -> List<Text> { tab.texts(css(".drawer .label")) }
 
 // The game with seed 1 as this session opens, with the earlier ones untouched.
 fn opening(session: Int) -> Game {
@@ -116,9 +116,9 @@ test "the button replaces what was arranged, keeps the soundings, and does no mo
   expect order_in(tab) == ["Soil Beds", "Bridge", "Do Nothing"]
   proceed(tab, button)
   expect order_in(tab) == unbundled and drawer_in(tab).is_empty()
-  (screen, saved) = (tab.screen(), tab.stored(:local, "term"))
+  (screen, saved) = (tab.screen(), save_in(tab))
   proceed(tab, button)
-  expect tab.screen() == screen and tab.stored(:local, "term") == saved
+  expect tab.screen() == screen and save_in(tab) == saved
   expect tab.has_text(css(".interview"), "Cleo") and tab.is_visible("True ranking")
   tab.click("Dov")
   expect tab.is_visible("2 of 3 left this session")
@@ -172,12 +172,12 @@ test "in a tab that has fallen behind, the button does nothing and no line says 
   (label, shelved) = each(("Shelve Bridge", "Bridge"), (button, ""), ("Sound out Agda", ""))
   (first, second) = (resume(opening(2)), open_tab("/"))
   first.click(label)
-  (newest, order) = (first.stored(:local, "term"), order_in(first))
-  second.store(:local, "term", json.encode(Saved { game: opening(2) }))
-  second.store(:local, "term", newest, is_heard: false)
+  (newest, order) = (save_in(first), order_in(first))
+  write_save(second, save_of(opening(2)))
+  write_save(second, newest, is_heard: false)
   expect order_in(second).has("Rock Nets + Infirmary") and drawer_in(second).is_empty()
   second.click(button)
-  expect second.stored(:local, "term") == newest and line_in(second) == ""
+  expect save_in(second) == newest and line_in(second) == ""
   for tab in [first, second] {
     expect order_in(tab) == order and drawer_in(tab).join(", ") == shelved
   }
@@ -198,11 +198,7 @@ test "the button works by keyboard, and keeps the focus" {
 }
 
 test "the button works on a phone" {
-  tab = open_blank_tab()
-  tab.add_touch_screen()
-  tab.resize(320, 740)
-  tab.visit("/")
-  tab.store(:local, "term", json.encode(Saved { game: opening(2) }))
+  tab = resume(opening(2), screen: phone(320, 740))
   tab.tap(button)
   expect order_in(tab) == unbundled and line_in(tab) == as_asked
   expect not tab.overflows_horizontally(css(".paper"))

@@ -1,7 +1,7 @@
 // The rules of "Same as last time". Its button is tested in repeat_button.tests.
 import json
 import ./agenda { Agenda, Change }
-import ./chairs { bully, declare, meddle, untouched, yield_sometimes }
+import ./chairs { declare, meddle, untouched, yield_sometimes }
 import ./game { Game, Move, Stage }
 import ./jar
 import ./measures { Cause, Measure, Proposal }

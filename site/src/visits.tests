@@ -1,20 +1,11 @@
 // Steps that the page tests share.
 import json
-import test_tabs { BrowserTab, css, open_blank_tab, open_tab, role, wait }
+import test_tabs { BrowserTab, css, open_blank_tab, role, wait }
 import ./chairs { untouched }
 import ./game { Game }
 import ./measures { Measure }
 import ./office { Saved }
 import ./standing_orders { StandingOrder }
-
-// Opens the page on a saved game.
-pub fn resume(game: Game) -> BrowserTab {
-  tab = open_tab("/")
-  tab.store(:local, "term", json.encode(Saved { game }))
-  tab.reload()
-  wait(500ms)
-  tab
-}
 
 pub data Screen { width: Int, height: Int, has_touch: Bool = false }
 
@@ -22,14 +13,31 @@ pub fn phone(width: Int, height: Int) -> Screen { Screen { width, height, has_to
 
 pub const laptop = Screen { width: 1366, height: 768 }
 
-pub fn resume_on(screen: Screen, game: Game?) -> BrowserTab {
+pub fn save_of(game: Game?) -> Text { json.encode(Saved { game }) }
+
+pub fn save_in(tab: BrowserTab) -> Text? { tab.stored(:local, "term") }
+
+// The page takes this for another tab's move. One that isn't heard leaves the tab behind.
+pub fn write_save(tab: BrowserTab, save: Str?, is_heard: Bool = true) {
+  tab.store(:local, "term", save, is_heard: is_heard)
+}
+
+// Opens the page on a save, and waits until the gavel takes a press.
+pub fn open_save(save: Str, screen: Screen? = none) -> BrowserTab {
   tab = open_blank_tab()
-  if screen.has_touch { tab.add_touch_screen() }
-  tab.resize(screen.width, screen.height)
-  tab.store(:local, "term", json.encode(Saved { game }))
+  if screen is some(device) {
+    if device.has_touch { tab.add_touch_screen() }
+    tab.resize(device.width, device.height)
+  }
+
+  write_save(tab, save)
   tab.visit("/")
   wait(500ms)
   tab
+}
+
+pub fn resume(game: Game?, screen: Screen? = none) -> BrowserTab {
+  open_save(save_of(game), screen: screen)
 }
 
 // In this game the troubles are the rains, the cough, the frost, the mice, the tremor and the
@@ -51,7 +59,13 @@ pub fn bound_by(order: StandingOrder) -> BrowserTab {
 
 pub fn order_in(tab: BrowserTab) -> List<Text> { tab.texts(css(".order .label")) }
 
+pub fn drawer_in(tab: BrowserTab) -> List<Text> { tab.texts(css(".drawer .label")) }
+
 pub fn offers_in(tab: BrowserTab) -> List<Text> { tab.texts(css(".offer strong")) }
+
+pub fn jar_gauge_in(tab: BrowserTab) -> Text { tab.texts(css(".suspicion dd")).join("") }
+
+pub fn jar_tip_in(tab: BrowserTab) -> Text? { tab.attribute(css(".suspicion"), "data-tip") }
 
 // A screen reader only announces text that comes to a live region that was already there. The
 // chamber's own children are the only ones that last from stage to stage.
