@@ -20,7 +20,7 @@ test "a session's first vote is announced, and the focus stays on the gavel" {
 }
 
 test "so is a result that fills the jar, with its accusers and its way out" {
-  tab = resume(untouched(4))
+  tab = resume(untouched(4, :aftermath))
   proceed(tab, "Open session 5")
   tab.focus("Call the vote")
   for _ in 0..5 { press_enter(tab) }

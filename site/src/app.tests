@@ -1,5 +1,5 @@
 import test_tabs { BrowserTab, css, open_tab, role }
-import ./chairs { bully, declare, meddle, untouched, yield_sometimes }
+import ./chairs { bully, declare, meddle, proceed_to, untouched, yield_sometimes }
 import ./game { Game, Move, Stage, forecast }
 import ./jar
 import ./measures { Cause }
@@ -158,9 +158,9 @@ test "a paper of five leaves the gavel in view on a laptop's touch screen" {
     bullied.play(answer)
   }
 
-  var repeated = untouched(1)
-  for move in [Move.proceed, :repeat] { repeated.play(move) }
   bullied.play(:proceed)
+  var repeated = untouched(2, :planning)
+  repeated.play(:repeat)
   tab = resume(each(bullied, repeated), screen: laptops[1])
   expect order_in(tab).size == 5 and fits_a_laptop(tab, [".gavel"])
 }
@@ -210,7 +210,7 @@ test "a save whose votes have been doctored is refused" {
 fn full_of_tips(stage: Stage) -> Game {
   var game = Game(0, :seal)
   while not game.agenda.order.has(:single(:exodus)) { game.play(:proceed) }
-  while game.stage != stage { game.play(:proceed) }
+  proceed_to(edit game, stage)
   game
 }
 

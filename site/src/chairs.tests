@@ -1,7 +1,7 @@
 // Chairs who play by themselves.
 import random
 import ./agenda { Agenda, Change }
-import ./game { Game, forecast }
+import ./game { Game, Stage, forecast }
 import ./jar
 import ./measures { Cause, Proposal }
 import ./members { Member }
@@ -18,16 +18,26 @@ pub fn played(seed: Int, aim: Cause, prepare: fn(edit Game)) -> Game {
   game
 }
 
-// The game with seed 1, at the result of the last of these untouched sessions.
-pub fn untouched(count: Int) -> Game {
+// The game with seed 1 at this stage of this session, with every paper left as the clerk made it.
+pub fn untouched(session: Int, stage: Stage) -> Game {
   var game = Game(1, :seal)
-  while game.history.size < count { game.play(:proceed) }
+  while game.session() != session or game.stage != stage {
+    if game.stage is :farewell { panic("that term has no such moment") }
+    game.play(:proceed)
+  }
+
   game
 }
 
+pub fn proceed_to(edit game: Game, stage: Stage) {
+  while game.stage != stage { game.play(:proceed) }
+}
+
 // Takes the session's votes, and stops at its result.
-pub fn declare(edit game: Game) {
-  while game.stage != :aftermath { game.play(:proceed) }
+pub fn declare(edit game: Game) { proceed_to(edit game, :aftermath) }
+
+pub fn split_all(edit game: Game) {
+  for proposal in copy game.agenda.order { game.play(:arrange(:split(proposal))) }
 }
 
 // Concedes one of the orders on offer, or carries on without, at random.
@@ -43,7 +53,7 @@ fn serves(proposal: Proposal, aim: Cause) -> Bool {
 
 // Hides every rival in the drawer.
 pub fn bully(edit game: Game) {
-  for proposal in copy game.agenda.order { game.play(:arrange(:split(proposal))) }
+  split_all(edit game)
   for proposal in copy game.agenda.order {
     if not serves(proposal, game.aim) { game.play(:arrange(:shelve(proposal))) }
   }
@@ -69,7 +79,7 @@ pub fn meddle(edit game: Game) {
 // Sounds out the three waverers, and then tries each bundle with each proposal called last.
 pub fn scheme(edit game: Game) {
   for member in [Member.cleo, :fitz, :ines] { game.play(:sound_out(member)) }
-  for proposal in copy game.agenda.order { game.play(:arrange(:split(proposal))) }
+  split_all(edit game)
   council = game.council()
   best = plans_for(game.agenda).max_by(plan => promise(game, council, plan)) else return
   for change in best { game.play(:arrange(change)) }

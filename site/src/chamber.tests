@@ -2,7 +2,7 @@
 // are worth to the members, and has its own code for the votes, the jar, the offers and the town.
 import test_tabs { BrowserTab, css }
 import ./agenda { Agenda }
-import ./chairs { meddle, scheme }
+import ./chairs { declare, meddle, scheme }
 import ./measures { Cause, Measure, Proposal }
 import ./members { Member }
 import ./news
@@ -61,7 +61,7 @@ test "every screen of a term agrees with a plain model" {
     expect tab.has_text(css(".gazette"), "stay behind")
       == (model.stones.sum() >= 7 and offers.is_empty())
     check_announced(tab, result_in_words(winner, accusers, offers, model))
-    while game.stage != :aftermath { game.play(:proceed) }
+    declare(edit game)
     if seed >= 12 and not offers.is_empty() and (seed % 3 > 0 or model.stones.sum() >= 7) {
       order = offers[seed / 2 % offers.size]
       concede(tab, order, accusers, edit model)

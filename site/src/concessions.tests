@@ -12,7 +12,7 @@ fn result_of(game: Game) -> (Text, List<Member>) {
 }
 
 test "after One Question at a Time, neither the clerk nor the Chair bundles anything" {
-  var game = untouched(1)
+  var game = untouched(1, :aftermath)
   expect result_of(game) == ("Survey", [:cleo, :dov]) and game.offers() == StandingOrder.all
   game.play(:concede(:one_question))
   expect stones_of(game).is_empty() and game.town().has(:survey) and game.offers().is_empty()
@@ -36,8 +36,7 @@ test "after No Quiet Words, nobody is sounded out, and with no accusation there'
 }
 
 test "shelving is answered by The Open Drawer alone, even beside a bundle, and older stones stay" {
-  var game = untouched(1)
-  game.play(:proceed)
+  var game = untouched(2, :planning)
   game.play(:arrange(:shelve(:single(:beds))))
   declare(edit game)
   expect result_of(game) == ("Bridge", [:dov, :esme]) and stones_of(game).size == 4
@@ -50,8 +49,7 @@ test "shelving is answered by The Open Drawer alone, even beside a bundle, and o
 }
 
 test "a bundle is answered by One Question at a Time alone, and stays built" {
-  var game = untouched(2)
-  game.play(:proceed)
+  var game = untouched(3, :planning)
   game.play(:arrange(:bundle(:bridge, :baths)))
   game.play(:arrange(:reorder(:bundle(:bridge, :baths), 3)))
   declare(edit game)
@@ -62,7 +60,7 @@ test "a bundle is answered by One Question at a Time alone, and stays built" {
 }
 
 test "a concession saves a Chair whose jar is full, but none follows session six" {
-  var game = untouched(5)
+  var game = untouched(5, :aftermath)
   expect result_of(game) == ("Tramway", [:agda, :dov, :esme, :fitz]) and stones_of(game).size == 7
   expect game.offers() == StandingOrder.all
   game.play(:concede(:neutral_clerk))
@@ -75,14 +73,14 @@ test "a concession saves a Chair whose jar is full, but none follows session six
 }
 
 test "a Chair who has moved on from a full jar can't concede" {
-  var game = untouched(5)
+  var game = untouched(5, :aftermath)
   game.play(:proceed)
   game.play(:concede(:neutral_clerk))
   expect speech.legacy_of(game) is :disgraced and stones_of(game).size == 7
 }
 
 test "there's no third concession" {
-  var game = untouched(1)
+  var game = untouched(1, :aftermath)
   for move in [Move.concede(:open_drawer), :proceed, :arrange(:split(:bundle(:nets, :clinic)))] {
     game.play(move)
   }

@@ -76,7 +76,7 @@ test "a Chair who gets their aim unnoticed, and loses nobody, is The Invisible H
 }
 
 test "a Chair who is saved by A Neutral Clerk has a last session with no forecast and no offer" {
-  tab = resume(untouched(5))
+  tab = resume(untouched(5, :aftermath))
   for label in ["Concede A Neutral Clerk", "Concede it", "Open session 6"] { proceed(tab, label) }
   expect tab.count(css(".forecast, .guess, .chalk")) == 0
   vote_through(tab)

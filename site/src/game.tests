@@ -1,6 +1,6 @@
 import codec
 import sha256
-import ./chairs { bully, meddle, played, scheme, yield_sometimes }
+import ./chairs { bully, meddle, played, scheme, split_all, yield_sometimes }
 import ./measures { Measure, Proposal }
 import ./opinions { Mind }
 import ./speech
@@ -78,7 +78,7 @@ test "a whole game agrees with a plain model of the council" (seed: u32, aim: Ca
 fn openings(seed: Int) -> List<Game> {
   var opened = List<Game>()
   _ = played(seed, :seal, (edit game) => {
-    for proposal in copy game.agenda.order { game.play(:arrange(:split(proposal))) }
+    split_all(edit game)
     opened.push(game)
     meddle(edit game)
   })

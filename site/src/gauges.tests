@@ -46,7 +46,7 @@ test "the keyboard can find out whose stones are in the jar" {
 
 test "so can a finger, with one tap" {
   (session, names) = each((5, "Dov, Esme, Fitz"), (3, "Cleo"))
-  tab = resume(untouched(session - 1), screen: phone(390, 844))
+  tab = resume(untouched(session - 1, :aftermath), screen: phone(390, 844))
   proceed(tab, "Open session {session}")
   tab.tap(css(".jar"))
   wait(2s)

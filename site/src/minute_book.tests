@@ -1,4 +1,5 @@
 import test_tabs { css, open_tab }
+import ./chairs { untouched }
 import ./game { Game }
 import ./visits { bound_by, first_session, proceed, resume, save_of, vote_through, write_save }
 
@@ -40,19 +41,14 @@ test "a blank book that's left open is written in when another tab declares a re
   expect second.texts(css(".resolved")) == ["Resolved: Survey"]
 }
 
-fn after_sessions(count: Int) -> Game {
-  var game = Game(1, :seal)
-  while game.history.size < count { game.play(:proceed) }
-  game
-}
-
 test "an open book shows the session that was picked, if it's still there, and otherwise the latest" {
   (before, picked) = each((0, 0), (2, 0), (2, 1), (3, 2))
   after = each(0..=3)
-  tab = resume(after_sessions(before))
+  games = [Game(1, :seal)].list() + List.filled_by(3, held => untouched(held + 1, :aftermath))
+  tab = resume(games[before])
   tab.click("Minutes")
   if picked > 0 { tab.click("Session {picked}") }
-  write_save(tab, save_of(after_sessions(after)))
+  write_save(tab, save_of(games[after]))
   pages = ["The book is blank.", "Resolved: Survey", "Resolved: Soil Beds", "Resolved: Bridge"]
   expect tab.has_text(css("dialog"), pages[if 0 < picked <= after { picked } else { after }])
 }

@@ -1,4 +1,4 @@
-import test_tabs { BoundingBox, BrowserTab, css, wait }
+import test_tabs { BoundingBox, css, wait }
 import ./chairs { untouched }
 import ./visits {
   first_session, give_up, jar_gauge_in, jar_tip_in, offers_in, phone, proceed, resume, vote_through,
@@ -8,7 +8,7 @@ import ./visits {
 with test_tabs
 
 test "each offer says what it costs, and what the jar would then hold" {
-  tab = resume(untouched(5))
+  tab = resume(untouched(5, :aftermath))
   expect tab.texts(css(".offer")) == [
     "The Open Drawer From now on, nothing can be shelved. The jar would hold 3 of 7.",
     "One Question at a Time From now on, nothing can be bundled, even by the clerk. The jar would hold 3 of 7.",
@@ -32,7 +32,7 @@ test "a concession empties the jar of new stones, is reported, and outlasts a re
 }
 
 test "a withdrawn stone isn't forgiven again" {
-  tab = resume(untouched(1))
+  tab = resume(untouched(1, :aftermath))
   give_up(tab, :no_quiet_words)
   proceed(tab, "Open session 2")
   vote_through(tab)
@@ -41,7 +41,7 @@ test "a withdrawn stone isn't forgiven again" {
 }
 
 test "a Chair who shelved is offered one order, which leaves the older stones" {
-  tab = resume(untouched(1))
+  tab = resume(untouched(1, :aftermath))
   proceed(tab, "Open session 2")
   tab.click("Shelve Soil Beds")
   vote_through(tab)
@@ -52,7 +52,7 @@ test "a Chair who shelved is offered one order, which leaves the older stones" {
 }
 
 test "a full jar isn't called the end while a concession could save the Chair" {
-  tab = resume(untouched(5))
+  tab = resume(untouched(5, :aftermath))
   expect tab.texts(css(".verdict")) == ["The jar is full. Only a concession can save the Chair."]
   expect tab.has_text(css(".terms"), "If you don’t, you’ll be removed.")
   give_up(tab, :neutral_clerk)
@@ -73,15 +73,8 @@ test "an order can be conceded by keyboard, and the gavel is then one Tab away" 
   expect tab.is_focused("Open session 2")
 }
 
-// Opens the game with seed 1 on a phone, with one result to declare.
-fn phone_at_the_last_vote() -> BrowserTab {
-  var game = Game(1, :seal)
-  while game.stage != :voting(4) { game.play(:proceed) }
-  resume(game, screen: phone(360, 740))
-}
-
 test "an order can be conceded on a phone, but not by a tap that was meant for the gavel" {
-  tab = phone_at_the_last_vote()
+  tab = resume(untouched(1, :voting(4)), screen: phone(360, 740))
   tab.tap("Declare the result")
   tab.tap("Concede The Open Drawer")
   expect offers_in(tab).size == 4 and not tab.overflows_horizontally(css("html"))
@@ -96,7 +89,7 @@ test "an order can be conceded on a phone, but not by a tap that was meant for t
 }
 
 test "a double click on the gavel never concedes, though an offer comes under the pointer" {
-  tab = phone_at_the_last_vote()
+  tab = resume(untouched(1, :voting(4)), screen: phone(360, 740))
   gavel = tab.bounding_box(css(".gavel"))
   gap = each(50ms, 300ms)
   tab.point_at(css(".gavel"), 100.0, gavel.height / 2.0)

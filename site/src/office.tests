@@ -1,6 +1,6 @@
 import test_tabs { css, open_tab, role, wait }
 import ./agenda { Agenda }
-import ./chairs { bully, declare, meddle, played, untouched, yield_sometimes }
+import ./chairs { bully, declare, meddle, played, proceed_to, untouched, yield_sometimes }
 import ./game { Stage }
 import ./standing_orders { StandingOrder }
 import ./troubles { almanac }
@@ -111,9 +111,7 @@ test "a save is refused if an earlier session had business that wasn't due" {
 }
 
 test "a save can't end a term early" {
-  var game = Game(1, :seal)
-  while game.stage != :aftermath { game.play(:proceed) }
-  expect not opens_with(save_of(game), "aftermath", "farewell")
+  expect not opens_with(save_of(untouched(1, :aftermath)), "aftermath", "farewell")
 }
 
 test "a save can't open a session after a removal, or after a final step" {
@@ -166,13 +164,13 @@ test "a save is refused if it has a concession that wasn't on offer" {
     == [:one_question, :no_quiet_words, :neutral_clerk]
   expect forgeable(after_moves(twice + [:proceed, none]), "tramway").is_empty()
   expect forgeable(played(7, :seal, (edit game) => bully(edit game)), "dome").is_empty()
-  expect forgeable(at_stage(:farewell), "tramway").is_empty()  // It would undo the removal.
+  expect forgeable(untouched(5, :farewell), "tramway").is_empty()  // It would undo the removal.
 }
 
 test "a save is refused if an order is being broken" {
   var game = after_moves([none, :proceed, :arrange(:shelve(:single(:beds))), :sound_out(:agda)])
   stage = each(Stage.planning, :voting(1), :aftermath)
-  while game.stage != stage { game.play(:proceed) }
+  proceed_to(edit game, stage)
   expect forgeable(game, "survey") == [:neutral_clerk]
 }
 
@@ -199,34 +197,26 @@ test "picking an aim in a tab that was asleep doesn't erase a game from another"
   expect tab.texts(css(".session")) == ["Session 2 of 6"]
 }
 
-fn at_stage(stage: Stage) -> Game {
-  var game = Game(1, :seal)
-  while game.stage != stage { game.play(:proceed) }
-  game
-}
-
 // Each kind of change to the save: the game that's on the screen, and the clicks that change it.
 fn changes_to_the_save() -> List<(Game?, List<Text>)> {
   [
     (none, ["Farm the light"]),
-    (at_stage(:planning), ["Sound out Agda"]),
-    (at_stage(:planning), ["Shelve Soil Beds"]),
-    (at_stage(:planning), ["Call the vote"]),
-    (at_stage(:planning), ["Resign", "Hand in the gavel"]),
-    (at_stage(:voting(1)), ["Next vote"]),
-    (at_stage(:aftermath), ["Open session 2"]),
-    (at_stage(:aftermath), ["Concede The Open Drawer", "Concede it"]),
-    (untouched(5), ["Face the council", "Accept removal"]),
-    (at_stage(:farewell), ["Chair another council"]),
+    (untouched(1, :planning), ["Sound out Agda"]),
+    (untouched(1, :planning), ["Shelve Soil Beds"]),
+    (untouched(1, :planning), ["Call the vote"]),
+    (untouched(1, :planning), ["Resign", "Hand in the gavel"]),
+    (untouched(1, :voting(1)), ["Next vote"]),
+    (untouched(1, :aftermath), ["Open session 2"]),
+    (untouched(1, :aftermath), ["Concede The Open Drawer", "Concede it"]),
+    (untouched(5, :aftermath), ["Face the council", "Accept removal"]),
+    (untouched(5, :farewell), ["Chair another council"]),
   ]
 }
 
 test "a tab that has fallen behind catches up, and changes nothing that it hadn't shown"
     with test_tabs {
   (shown, clicks) = changes_to_the_save()[each(0..changes_to_the_save().size)]
-  var later = at_stage(:aftermath)
-  later.play(:proceed)
-  newest = each(later, Game(2, :farm))
+  newest = each(untouched(2, :planning), Game(2, :farm))
   tab = resume(shown)
   write_save(tab, save_of(newest), is_heard: false)
   for label in clicks { proceed(tab, label) }
@@ -235,14 +225,14 @@ test "a tab that has fallen behind catches up, and changes nothing that it hadn'
 }
 
 test "a tab that hasn't seen one concession can't make another" with test_tabs {
-  first = resume(at_stage(:aftermath))
+  first = resume(untouched(1, :aftermath))
   second = open_tab("/")
   wait(500ms)
 
   // Only a save that's written unheard leaves a tab behind, so the first tab's is played again.
   give_up(first, :open_drawer)
   conceded = save_in(first)
-  write_save(second, save_of(at_stage(:aftermath)))
+  write_save(second, save_of(untouched(1, :aftermath)))
   write_save(second, conceded, is_heard: false)
   give_up(second, :no_quiet_words)
   expect save_in(second) == conceded

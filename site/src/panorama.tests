@@ -1,5 +1,5 @@
 import test_tabs { BrowserTab, css }
-import ./chairs { declare, meddle, played }
+import ./chairs { declare, meddle, played, split_all }
 import ./game { Game }
 import ./measures { Proposal }
 import ./visits { first_session, resume, works_in }
@@ -86,7 +86,7 @@ test "each household's house in the New Town is full size, and clear of the othe
 
 // Bundles and orders the session's business as it's listed here, and takes the votes.
 fn call_paper(edit game: Game, paper: [Proposal]) {
-  for proposal in copy game.agenda.order { game.play(:arrange(:split(proposal))) }
+  split_all(edit game)
   for position, proposal in paper {
     if proposal is :bundle(a, b) { game.play(:arrange(:bundle(a, b))) }
     game.play(:arrange(:reorder(proposal, position)))

@@ -7,13 +7,6 @@ import ./visits {
 
 with test_tabs
 
-// The game with seed 1, with this session's result still to be declared.
-fn before_result(session: Int) -> Game {
-  var game = untouched(session - 1)
-  while game.stage != :voting(game.agenda.order.size - 1) { game.play(:proceed) }
-  game
-}
-
 // Presses the middle of a place in the window, whatever has come to be there.
 fn press_at(tab: BrowserTab, screen: Screen, place: BoundingBox) {
   front = css(if tab.count(css("dialog")) > 0 { "dialog" } else { "html" })
@@ -46,7 +39,7 @@ test "ten taps in the gavel's place concede nothing" {
 
 test "more clicks on “Declare the result” don't remove the Chair, and a reload leaves the offers" {
   set_time_limit(2m)
-  tab = resume(before_result(5), screen: laptop)
+  tab = resume(untouched(5, :voting(4)), screen: laptop)
   gavel = tab.bounding_box(css(".gavel"))
   for _ in 0..each(2, 10) {
     press_at(tab, laptop, gavel)
@@ -59,7 +52,7 @@ test "more clicks on “Declare the result” don't remove the Chair, and a relo
 }
 
 test "nor do ten presses of Enter" {
-  tab = resume(before_result(5), screen: laptop)
+  tab = resume(untouched(5, :voting(4)), screen: laptop)
   tab.focus("Declare the result")
   for _ in 0..10 {
     tab.press("enter")
@@ -73,7 +66,7 @@ test "nor do ten presses of Enter" {
 
 test "each offer asks about its own order and cost, and a yes concedes that one" {
   order = StandingOrder.all[each(0..4)]
-  tab = resume(untouched(1))
+  tab = resume(untouched(1, :aftermath))
   proceed(tab, "Concede {order.title}")
   expect tab.texts(css("dialog :is(h2, p)")) == [
     "Concede {order.title}?",
@@ -86,7 +79,7 @@ test "each offer asks about its own order and cost, and a yes concedes that one"
 }
 
 test "facing the council asks while a concession could save the term, and a yes ends it" {
-  tab = resume(untouched(5), screen: phone(390, 664))
+  tab = resume(untouched(5, :aftermath), screen: phone(390, 664))
   proceed(tab, "Face the council")
   expect tab.has_text(css("dialog"), "the Chair will be removed")
   proceed(tab, "Accept removal")
@@ -95,7 +88,7 @@ test "facing the council asks while a concession could save the term, and a yes 
 
 test "declining, Escape or a reload changes nothing, and leaves the offers open" {
   set_time_limit(2m)
-  tab = resume(untouched(5))
+  tab = resume(untouched(5, :aftermath))
   before = (tab.screen(), save_in(tab))
   proceed(tab, each("Concede No Quiet Words", "Face the council"))
   expect tab.count(css("dialog")) == 1
@@ -115,7 +108,7 @@ test "declining, Escape or a reload changes nothing, and leaves the offers open"
 
 test "a yes concedes nothing once another tab has moved on, even to a result with that offer" {
   set_time_limit(2m)
-  (first, second) = (resume(untouched(1)), open_tab("/"))
+  (first, second) = (resume(untouched(1, :aftermath)), open_tab("/"))
   proceed(first, "Concede No Quiet Words")
   proceed(second, "Open session 2")
   if each(false, true) {
@@ -130,7 +123,7 @@ test "a yes concedes nothing once another tab has moved on, even to a result wit
 }
 
 test "a yes to being removed does nothing once another tab has conceded" {
-  (first, second) = (resume(untouched(5)), open_tab("/"))
+  (first, second) = (resume(untouched(5, :aftermath)), open_tab("/"))
   proceed(first, "Face the council")
   give_up(second, :neutral_clerk)
   proceed(first, "Accept removal")
@@ -139,7 +132,7 @@ test "a yes to being removed does nothing once another tab has conceded" {
 
 test "Enter, Space or a held key never says yes, at any pace" {
   set_time_limit(2m)
-  tab = resume(untouched(5))
+  tab = resume(untouched(5, :aftermath))
   saved = save_in(tab)
   tab.focus(each("Face the council", "Concede The Open Drawer"))
   key = each("enter", "space")
@@ -157,7 +150,7 @@ test "Enter, Space or a held key never says yes, at any pace" {
 }
 
 test "declining gives the focus back, and the next question starts at “Go back” again" {
-  tab = resume(untouched(5))
+  tab = resume(untouched(5, :aftermath))
   label = each("Face the council", "Concede The Open Drawer")
   tab.focus(label)
   for _ in 0..2 {
@@ -171,7 +164,7 @@ test "declining gives the focus back, and the next question starts at “Go back
 // The gavel is at its highest when the page is scrolled to its end.
 test "on any screen, a question's yes is in view, and above any place where the gavel can be" {
   set_time_limit(3m)
-  tab = resume(untouched(5), screen: Screen { ..laptop, has_touch: each(true, false) })
+  tab = resume(untouched(5, :aftermath), screen: Screen { ..laptop, has_touch: each(true, false) })
   sizes = [
     (320, 568), (390, 664), (390, 844), (568, 260), (667, 375), (683, 384), (844, 390), (900, 1700),
     (1024, 300), (1366, 768), (1200, 1700), (2160, 3840),

@@ -19,13 +19,6 @@ const unbundled: List<Text> = ["Do Nothing", "Rock Nets", "Soil Beds", "Bridge",
 
 fn line_in(tab: BrowserTab) -> Text { tab.texts(css(".repeated[role=status]")).join("") }
 
-// The game with seed 1 as this session opens, with the earlier ones untouched.
-fn opening(session: Int) -> Game {
-  var game = untouched(session - 1)
-  game.play(:proceed)
-  game
-}
-
 test "the button is only there while planning, from session 2" {
   tab = first_session()
   expect not tab.is_visible(button)
@@ -45,7 +38,7 @@ test "the button is only there while planning, from session 2" {
 }
 
 test "the forecast and the vote follow the repeated paper" {
-  tab = resume(opening(2))
+  tab = resume(untouched(2, :planning))
   expect order_in(tab) == ["Do Nothing", "Rock Nets + Infirmary", "Soil Beds", "Bridge"]
   tab.click(button)
   expect order_in(tab) == unbundled and tab.texts(css(".forecast p")).first() == "Bridge passes."
@@ -56,7 +49,7 @@ test "the forecast and the vote follow the repeated paper" {
 }
 
 test "the clerk's bundle is repeated, and a later change takes the line away for good" {
-  tab = resume(opening(3))
+  tab = resume(untouched(3, :planning))
   repeated: List<Text> = ["Do Nothing", "Rock Nets + Bathhouse", "Sun Mirrors", "Bridge"]
   tab.click(button)
   expect order_in(tab) == repeated and line_in(tab) == as_asked
@@ -70,7 +63,7 @@ test "the clerk's bundle is repeated, and a later change takes the line away for
 }
 
 test "the line stays while the paper does, and the hint comes back when it goes" {
-  tab = resume(opening(2))
+  tab = resume(untouched(2, :planning))
   tab.click(button)
   tab.click("Sound out Agda")
   wait(1m)
@@ -109,7 +102,7 @@ test "under The Open Drawer, what was shelved goes first, and the line says so" 
 }
 
 test "the button replaces what was arranged, keeps the soundings, and does no more a second time" {
-  tab = resume(opening(2))
+  tab = resume(untouched(2, :planning))
   for label in ["Cleo", "Sound out Cleo", "Shelve Rock Nets + Infirmary"] { proceed(tab, label) }
   tab.focus("Move Do Nothing")
   for key in ["space", "down", "down", "space"] { tab.press(key) }
@@ -170,10 +163,10 @@ test "the line makes no excuse for an order that wasn't in the way" {
 // Only a save that's written unheard leaves a tab behind, so the first tab's is played again.
 test "in a tab that has fallen behind, the button does nothing and no line says that it did" {
   (label, shelved) = each(("Shelve Bridge", "Bridge"), (button, ""), ("Sound out Agda", ""))
-  (first, second) = (resume(opening(2)), open_tab("/"))
+  (first, second) = (resume(untouched(2, :planning)), open_tab("/"))
   first.click(label)
   (newest, order) = (save_in(first), order_in(first))
-  write_save(second, save_of(opening(2)))
+  write_save(second, save_of(untouched(2, :planning)))
   write_save(second, newest, is_heard: false)
   expect order_in(second).has("Rock Nets + Infirmary") and drawer_in(second).is_empty()
   second.click(button)
@@ -184,21 +177,21 @@ test "in a tab that has fallen behind, the button does nothing and no line says 
 }
 
 test "the button works when the browser can't save" {
-  tab = resume(opening(2))
+  tab = resume(untouched(2, :planning))
   tab.set_storage_full(true)
   tab.click(button)
   expect order_in(tab) == unbundled and line_in(tab) == as_asked
 }
 
 test "the button works by keyboard, and keeps the focus" {
-  tab = resume(opening(2))
+  tab = resume(untouched(2, :planning))
   tab.focus("Move Do Nothing")
   for key in ["shift+tab", each("enter", "space")] { tab.press(key) }
   expect order_in(tab) == unbundled and line_in(tab) == as_asked and tab.is_focused(button)
 }
 
 test "the button works on a phone" {
-  tab = resume(opening(2), screen: phone(320, 740))
+  tab = resume(untouched(2, :planning), screen: phone(320, 740))
   tab.tap(button)
   expect order_in(tab) == unbundled and line_in(tab) == as_asked
   expect not tab.overflows_horizontally(css(".paper"))

@@ -1,7 +1,7 @@
 // The rules of "Same as last time". Its button is tested in repeat_button.tests.
 import json
 import ./agenda { Agenda, Change }
-import ./chairs { declare, meddle, untouched, yield_sometimes }
+import ./chairs { declare, meddle, split_all, untouched, yield_sometimes }
 import ./game { Game, Move, Stage }
 import ./jar
 import ./measures { Cause, Measure, Proposal }
@@ -27,8 +27,7 @@ test "nothing is repeated in session 1, or once the vote is called" {
   var first = Game(1, :seal)
   first.play(:repeat)
   expect first == Game(1, :seal)
-  var game = untouched(1)
-  game.play(:proceed)
+  var game = untouched(2, :planning)
   while game.stage != :farewell {
     game.play(:proceed)
     var after = copy game
@@ -71,8 +70,7 @@ test "a shelved bundle is repeated in the drawer" {
 }
 
 test "under The Open Drawer, what was shelved comes first, in the drawer's order" {
-  var game = untouched(1)
-  game.play(:proceed)
+  var game = untouched(2, :planning)
   _ = pass(edit game, [:shelve(:single(:beds)), :shelve(:bundle(:nets, :clinic))])
   game.play(:concede(:open_drawer))
   open_and_repeat(edit game)
@@ -81,8 +79,7 @@ test "under The Open Drawer, what was shelved comes first, in the drawer's order
 }
 
 test "under One Question at a Time, a bundle's halves take its place" {
-  var game = untouched(2)
-  game.play(:proceed)
+  var game = untouched(3, :planning)
   _ = pass(edit game, [:bundle(:bridge, :baths), :reorder(:nothing, 3)])
   game.play(:concede(:one_question))
   open_and_repeat(edit game)
@@ -103,7 +100,7 @@ test "a bundle is split where it stands if it would have a final step, and no ot
 // A plain model: the Chair copies last session's paper by hand, with whichever moves are allowed.
 fn by_hand(take game: Game) -> Game {
   for proposal in copy game.agenda.drawer { game.play(:arrange(:restore(proposal))) }
-  for proposal in copy game.agenda.order { game.play(:arrange(:split(proposal))) }
+  split_all(edit game)
   business = game.agenda.order.flat_map(proposal => proposal.measures())
   last = copy game.history[game.history.size - 1].agenda
 

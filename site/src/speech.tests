@@ -1,4 +1,4 @@
-import ./chairs { meddle, played, yield_sometimes }
+import ./chairs { meddle, played, proceed_to, yield_sometimes }
 import ./measures { Measure }
 import ./standing_orders { StandingOrder }
 
@@ -24,7 +24,7 @@ expect achievements(Town {}) == "We built nothing, after full debate."
 test "a work that was shelved, and later built, isn't found in the drawer" {
   var game = Game(1, :seal)
   game.play(:arrange(:shelve(:single(:beds))))
-  while game.stage != :farewell { game.play(:proceed) }
+  proceed_to(edit game, :farewell)
   expect game.ending() == Ending.noticed and game.town().has(:beds)
   expect not paragraphs(game).join(" ").contains("drawer")
 }

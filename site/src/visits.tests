@@ -51,7 +51,7 @@ pub fn first_session() -> BrowserTab { resume(Game(1, :seal)) }
 
 // The second session of that game, once an order has been conceded in the first.
 pub fn bound_by(order: StandingOrder) -> BrowserTab {
-  tab = resume(untouched(1))
+  tab = resume(untouched(1, :aftermath))
   give_up(tab, order)
   proceed(tab, "Open session 2")
   tab
