@@ -1,5 +1,5 @@
 import test_tabs { BrowserTab, css, open_tab, role }
-import ./chairs { bully, declare, meddle, proceed_to, untouched, yield_sometimes }
+import ./chairs { bully, declare, meddle, proceed_to, turns, untouched }
 import ./game { Game, Move, Stage, forecast }
 import ./jar
 import ./measures { Cause }
@@ -101,15 +101,12 @@ fn fits_a_laptop(tab: BrowserTab, parts: [Str]) -> Bool {
 fn fullest(stage: Stage, score: fn(Game) -> Int) -> Game {
   var seen = List<Game>()
   for seed in 250..400 {
-    var game = Game(seed, Cause.all[(seed + 1) % 3])
-    loop {
-      if game.stage == stage { seen.push(game) }
-      if game.stage is :farewell { break }
-      if game.stage is :planning and seed % 5 == 0 { bully(edit game) }
-      if game.stage is :planning and seed % 5 == 1 { meddle(edit game) }
-      yield_sometimes(edit game)
-      game.play(:proceed)
-    }
+    term = turns(seed, Cause.all[(seed + 1) % 3], concedes: true, (edit game) => {
+      if seed % 5 == 0 { bully(edit game) }
+      if seed % 5 == 1 { meddle(edit game) }
+    })
+
+    seen.extend(term.map(turn => turn.found).filter(game => game.stage == stage))
   }
 
   seen.max_by(score) else panic("every term has every stage")

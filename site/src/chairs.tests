@@ -7,15 +7,25 @@ import ./measures { Cause, Proposal }
 import ./members { Member }
 import ./opinions { Council }
 
-// Plays a whole game, with `prepare` setting each session's agenda.
-pub fn played(seed: Int, aim: Cause, prepare: fn(edit Game)) -> Game {
-  var game = Game(seed, aim)
-  while game.stage != :farewell {
+// One stage of a term: the game as the Chair found it, and as they left it.
+pub data Turn { found: Game, left: Game }
+
+// Plays a whole term, down to its farewell, with `prepare` setting each session's agenda.
+pub fn turns(seed: Int, aim: Cause, prepare: fn(edit Game), concedes: Bool = false) -> List<Turn> {
+  var game = Game(seed, aim), taken = List<Turn>()
+  loop {
+    found = copy game
     if game.stage is :planning { prepare(edit game) }
+    if concedes { yield_sometimes(edit game) }
+    taken.push(Turn { found, left: game })
+    if game.stage is :farewell { return taken }
     game.play(:proceed)
   }
+}
 
-  game
+// The game at the end of such a term.
+pub fn played(seed: Int, aim: Cause, prepare: fn(edit Game), concedes: Bool = false) -> Game {
+  turns(seed, aim, prepare, concedes: concedes).pop()?.left else panic("every term has a farewell")
 }
 
 // The game with seed 1 at this stage of this session, with every paper left as the clerk made it.
@@ -41,7 +51,7 @@ pub fn split_all(edit game: Game) {
 }
 
 // Concedes one of the orders on offer, or carries on without, at random.
-pub fn yield_sometimes(edit game: Game) {
+fn yield_sometimes(edit game: Game) {
   var rng = random.stream(game.seed, 200 + game.session())
   offers = game.offers()
   if offers.get(rng.below(offers.size + 1)) is some(order) { game.play(:concede(order)) }
@@ -50,6 +60,9 @@ pub fn yield_sometimes(edit game: Game) {
 fn serves(proposal: Proposal, aim: Cause) -> Bool {
   proposal.measures().any(measure => measure.cause == aim)
 }
+
+// Leaves the paper as the clerk made it.
+pub fn idle(edit _: Game) {}
 
 // Hides every rival in the drawer.
 pub fn bully(edit game: Game) {

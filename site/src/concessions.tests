@@ -1,4 +1,4 @@
-import ./chairs { bully, declare, meddle, untouched, yield_sometimes }
+import ./chairs { bully, declare, meddle, turns, untouched }
 import ./game { Game, Move }
 import ./jar
 import ./speech
@@ -97,21 +97,16 @@ test "there's no third concession" {
 }
 
 test "nothing is offered once a final step has passed" {
-  var game = Game(7, :seal)
-  while not game.town().has(:dome) {
-    if game.stage is :planning { bully(edit game) }
-    game.play(:proceed)
-  }
-
+  term = turns(7, :seal, bully)
+  game = term[term.size - 2].found
+  expect game.stage is :aftermath and game.town().has(:dome)
   expect game.history.size < 6 and not result_of(game).1.is_empty() and game.offers().is_empty()
 }
 
 test "a concession takes out the new stones, and leaves the rest of the term as it was" (
   seed: u32,
 ) {
-  var game = Game(seed, :seal)
-  while game.stage != :farewell {
-    if game.stage is :planning { meddle(edit game) }
+  for game in turns(seed, :seal, meddle, concedes: true).flat_map(turn => [turn.found, turn.left]) {
     for order in StandingOrder.all {
       var after = copy game
       after.play(:concede(order))
@@ -123,8 +118,5 @@ test "a concession takes out the new stones, and leaves the rest of the term as 
       expect stones_of(after) + result_of(game).1 == stones_of(game) and after.ending() is none
       expect result_of(after) == result_of(game) and after.town() == game.town()
     }
-
-    yield_sometimes(edit game)
-    game.play(:proceed)
   }
 }

@@ -1,5 +1,5 @@
 import test_tabs { css }
-import ./chairs { bully, played, scheme, untouched }
+import ./chairs { bully, idle, played, scheme, untouched }
 import ./visits { first_session, jar_gauge_in, proceed, resume, vote_through, works_in }
 
 with test_tabs
@@ -30,7 +30,7 @@ test "a whole term, which ends when the jar fills" {
 }
 
 test "a sealed town has no daylight, and keeps its farm" {
-  tab = resume(played(0, :seal, (edit game) => scheme(edit game)))
+  tab = resume(played(0, :seal, scheme))
   expect tab.is_visible("On the Retirement of Our Chair")
     and tab.is_visible("A Model of Neutrality")
   expect works_in(tab) == [:nets, :scaffold, :ribs, :dome, :beds, :mirrors, :survey]
@@ -39,25 +39,25 @@ test "a sealed town has no daylight, and keeps its farm" {
 }
 
 test "a town that moves against the Chair's wishes leaves its street dark" {
-  tab = resume(played(0, :seal, (edit _) => {}))
+  tab = resume(played(0, :seal, idle))
   expect tab.is_visible("The Good Sport")
   expect tab.count(css(".old-street .lit")) == 0 and tab.count(css("[data-work=exodus] .lit")) > 0
 }
 
 test "six sessions with nothing settled still end in thanks" {
-  tab = resume(played(1, :seal, (edit game) => scheme(edit game)))
+  tab = resume(played(1, :seal, scheme))
   expect tab.is_visible("A Safe Pair of Hands") and tab.has_text(css(".speech"), "wrong to rush")
 }
 
 // The Soil Beds and the Survey are shelved twice, and the Cistern and the Infirmary once.
 test "a bully's drawer is searched" {
-  tab = resume(played(1, :seal, (edit game) => bully(edit game)))
+  tab = resume(played(1, :seal, bully))
   expect tab.has_text(css(".speech"), "In 2 sessions,")
     and tab.has_text(css(".speech"), "found 4 measures")
 }
 
 test "a Chair who is removed by the vote that finishes their aim gets no thanks" {
-  tab = resume(played(7, :seal, (edit game) => bully(edit game)))
+  tab = resume(played(7, :seal, bully))
   expect works_in(tab).has(:dome)
   expect tab.texts(css(".legacy :is(.eyebrow, h2)")) == ["They noticed", "The Means and the End"]
   expect tab.is_visible("On the Removal of the Chair")
@@ -66,7 +66,7 @@ test "a Chair who is removed by the vote that finishes their aim gets no thanks"
 }
 
 test "a Chair who gets their aim unnoticed, and loses nobody, is The Invisible Hand" {
-  tab = resume(played(373, :move, (edit _) => {}))
+  tab = resume(played(373, :move, idle))
   expect works_in(tab).has(:exodus) and tab.count(css(".scar")) == 0
   expect tab.texts(css(".legacy :is(.eyebrow, h2)"))
     == ["You retire with honor", "The Invisible Hand"]

@@ -1,6 +1,6 @@
 import codec
 import sha256
-import ./chairs { bully, meddle, played, scheme, split_all, yield_sometimes }
+import ./chairs { bully, idle, meddle, played, scheme, split_all, turns }
 import ./measures { Measure, Proposal }
 import ./opinions { Mind }
 import ./speech
@@ -13,17 +13,17 @@ fn record(prepare: fn(edit Game)) -> (Int, Int) {
 }
 
 test "a careful schemer usually gets their way" {
-  (triumphs, _) = record((edit game) => scheme(edit game))
+  (triumphs, _) = record(scheme)
   expect triumphs >= 20
 }
 
 test "a bully is usually noticed" {
-  (_, noticed) = record((edit game) => bully(edit game))
+  (_, noticed) = record(bully)
   expect noticed >= 24
 }
 
 test "a Chair who leaves the paper alone seldom gets their way" {
-  (triumphs, _) = record((edit _) => {})
+  (triumphs, _) = record(idle)
   expect triumphs <= 6
 }
 
@@ -52,7 +52,7 @@ fn wants(mind: Mind, a: Proposal, b: Proposal) -> Bool {
 }
 
 test "a whole game agrees with a plain model of the council" (seed: u32, aim: Cause) {
-  game = played(seed, aim, (edit it) => meddle(edit it))
+  game = played(seed, aim, meddle)
   var built = List<Measure>()
   for index, minutes in game.history {
     council = game.council_in(index + 1)
@@ -116,17 +116,15 @@ test "order matters even in a town whose council hardly ever looks divided in pu
 fn fingerprint(prepare: fn(edit Game), concedes: Bool = false) -> Text {
   var hash = sha256.Sha256()
   for seed in 0..90 {
-    var game = Game(seed, Cause.all[seed % 3])
-    while game.stage != :farewell {
-      if game.stage is :planning { prepare(edit game) }
-      if concedes { yield_sometimes(edit game) }
-      game.play(:proceed)
+    games = turns(seed, Cause.all[seed % 3], prepare, concedes: concedes).map(turn => turn.found)
+    for game in games[1..] {
       hash.add(json.encode(game))
       hash.add(json.encode(jar.stones_after(game.history)))
       hash.add(game.ending()?.name else "")
     }
 
-    hash.add(speech.legacy_of(game).title + speech.paragraphs(game).join(" "))
+    last = games[games.size - 1]
+    hash.add(speech.legacy_of(last).title + speech.paragraphs(last).join(" "))
   }
 
   codec.hex(hash.digest()[..8])
@@ -135,14 +133,14 @@ fn fingerprint(prepare: fn(edit Game), concedes: Bool = false) -> Text {
 // These were taken from the last release that had no standing orders.
 test "a Chair who never concedes gets the same saves, votes, stones and ending as ever" {
   set_time_limit(2m)
-  expect fingerprint((edit _) => {}) == "ddf0591b1688f3da"
-  expect fingerprint((edit game) => meddle(edit game)) == "2f530eef9420cee7"
-  expect fingerprint((edit game) => bully(edit game)) == "f696d3ebf77e93a7"
+  expect fingerprint(idle) == "ddf0591b1688f3da"
+  expect fingerprint(meddle) == "2f530eef9420cee7"
+  expect fingerprint(bully) == "f696d3ebf77e93a7"
 }
 
 // These were taken from the last release that asked nothing before a concession.
 test "so does one who concedes" {
   set_time_limit(2m)
-  expect fingerprint((edit _) => {}, concedes: true) == "be528bafc301bf07"
-  expect fingerprint((edit game) => meddle(edit game), concedes: true) == "e0f5117d6606de5d"
+  expect fingerprint(idle, concedes: true) == "be528bafc301bf07"
+  expect fingerprint(meddle, concedes: true) == "e0f5117d6606de5d"
 }

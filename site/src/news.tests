@@ -19,7 +19,7 @@ expect omen(Town { works: [:survey, :bridge, :tramway] }, :rains)
   == "Without the Soil Beds or the Cistern or a final step, a household will leave."
 
 test "an omen comes true, whichever measure passes" (seed: u32) {
-  history = played(seed, :seal, (edit game) => meddle(edit game)).history
+  history = played(seed, :seal, meddle).history
   for session, trouble in almanac(seed)[..history.size] {
     town = town_after(almanac(seed), history[..session])
     words = omen(town, trouble)

@@ -1,6 +1,6 @@
 import test_tabs { css, open_tab, role, wait }
 import ./agenda { Agenda }
-import ./chairs { bully, declare, meddle, played, proceed_to, untouched, yield_sometimes }
+import ./chairs { Turn, bully, declare, idle, meddle, played, proceed_to, turns, untouched }
 import ./game { Stage }
 import ./standing_orders { StandingOrder }
 import ./troubles { almanac }
@@ -43,26 +43,23 @@ test "a term that was saved before there was a “Same as last time” gets the 
   expect drawer_in(tab) == ["Bridge"]
 }
 
-test "an honest game reads back at every stage" (seed: u32, aim: Cause) {
-  var game = Game(seed, aim)
-  while game.stage != :farewell {
-    if game.stage is :planning { meddle(edit game) }
-    game.play(:proceed)
+fn check_reads_back(turn: Turn) {
+  for game in [turn.found, turn.left] {
     expect json.try_decode<Saved>(save_of(game)) == Saved { game }
   }
 }
 
-test "so does one whose Chair concedes" (seed: u32) {
-  var game = Game(seed, :seal)
-  while game.stage != :farewell {
-    if game.stage is :planning and (seed + game.session()) % 2 == 0 { meddle(edit game) }
-    game.play(:sound_out(:cleo))
-    yield_sometimes(edit game)
-    expect json.try_decode<Saved>(save_of(game)) == Saved { game }
-    game.play(:proceed)
-  }
+test "an honest game reads back at every stage" (seed: u32, aim: Cause) {
+  for turn in turns(seed, aim, meddle) { check_reads_back(turn) }
+}
 
-  expect json.try_decode<Saved>(save_of(game)) == Saved { game }
+test "so does one whose Chair concedes" (seed: u32) {
+  term = turns(seed, :seal, concedes: true, (edit game) => {
+    if (seed + game.session()) % 2 == 0 { meddle(edit game) }
+    game.play(:sound_out(:cleo))
+  })
+
+  for turn in term { check_reads_back(turn) }
 }
 
 // Whether a good save can still be read once some of its text has been replaced.
@@ -115,9 +112,9 @@ test "a save can't end a term early" {
 }
 
 test "a save can't open a session after a removal, or after a final step" {
-  removed = played(1, :seal, (edit game) => bully(edit game))
+  removed = played(1, :seal, bully)
   settled = List
-      .filled_by(50, seed => played(seed, :seal, (edit _) => {}))
+      .filled_by(50, seed => played(seed, :seal, idle))
       .first_where(game => game.ending() is some(:thanked) and game.history.size < 6)
     else panic("an idle council often finishes a cause early")
   for game in [removed, settled] {
@@ -163,7 +160,7 @@ test "a save is refused if it has a concession that wasn't on offer" {
   expect forgeable(after_moves(twice[..5]), "bridge")
     == [:one_question, :no_quiet_words, :neutral_clerk]
   expect forgeable(after_moves(twice + [:proceed, none]), "tramway").is_empty()
-  expect forgeable(played(7, :seal, (edit game) => bully(edit game)), "dome").is_empty()
+  expect forgeable(played(7, :seal, bully), "dome").is_empty()
   expect forgeable(untouched(5, :farewell), "tramway").is_empty()  // It would undo the removal.
 }
 

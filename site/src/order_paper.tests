@@ -1,6 +1,6 @@
 // The figures here are worked out by hand from the rankings in visits.tests.
 import test_tabs { css }
-import ./chairs { bully, yield_sometimes }
+import ./chairs { bully, idle, turns }
 import ./game { forecast }
 import ./measures { Cause }
 import ./visits { drawer_in, first_session, order_in, proceed, resume, vote_through }
@@ -73,18 +73,13 @@ test "the clerk warns of an agenda that would fill the jar" {
 // The first game in which the clerk expects a bully to fill the jar, in a session that suits.
 fn facing_a_full_jar(suits: fn(Game, Minutes) -> Bool) -> Game {
   for seed in 0..500 {
-    var game = Game(seed, Cause.all[seed % 3])
-    while game.stage != :farewell {
-      if game.stage is :planning {
-        var bullied = copy game
-        bully(edit bullied)
-        expected = forecast(game.council(), [], bullied.agenda)
-        is_full = jar.stones_after(game.history + [expected]).size >= 7
-        if is_full and suits(game, expected) { return bullied }
-      }
-
-      yield_sometimes(edit game)
-      game.play(:proceed)
+    for turn in turns(seed, Cause.all[seed % 3], idle, concedes: true) {
+      if turn.found.stage is not :planning { continue }
+      var game = copy turn.found
+      bully(edit game)
+      expected = forecast(game.council(), [], game.agenda)
+      is_full = jar.stones_after(game.history + [expected]).size >= 7
+      if is_full and suits(game, expected) { return game }
     }
   }
 

@@ -40,7 +40,7 @@ table mark_of(trouble: Trouble) -> Str {
 // Opens the last scene of the first game that leaves such a town.
 fn town_that(is_wanted: fn(Town) -> Bool) -> BrowserTab {
   for seed in 0..200 {
-    game = played(seed, :seal, (edit it) => meddle(edit it))
+    game = played(seed, :seal, meddle)
     if is_wanted(game.town()) { return resume(game) }
   }
 
@@ -72,7 +72,7 @@ test "the expected winner is only chalked in" {
 test "each household's house in the New Town is full size, and clear of the others and the edge" {
   set_time_limit(2m)
   (seed, households) = each((391, 5), (20, 6), (76, 7), (12, 8), (35, 9))
-  tab = resume(played(seed, :seal, (edit it) => meddle(edit it)))
+  tab = resume(played(seed, :seal, meddle))
   tab.resize(1366, 768)
   picture = tab.bounding_box(css(".panorama"))
   old_doors = tab.bounding_boxes(css(".old-street .house > [d^='M7 0']"))

@@ -1,7 +1,7 @@
 // The rules of "Same as last time". Its button is tested in repeat_button.tests.
 import json
 import ./agenda { Agenda, Change }
-import ./chairs { declare, meddle, split_all, untouched, yield_sometimes }
+import ./chairs { declare, idle, meddle, split_all, turns, untouched }
 import ./game { Game, Move, Stage }
 import ./jar
 import ./measures { Cause, Measure, Proposal }
@@ -27,12 +27,10 @@ test "nothing is repeated in session 1, or once the vote is called" {
   var first = Game(1, :seal)
   first.play(:repeat)
   expect first == Game(1, :seal)
-  var game = untouched(2, :planning)
-  while game.stage != :farewell {
-    game.play(:proceed)
-    var after = copy game
+  for turn in turns(1, :seal, idle) {
+    var after = copy turn.found
     after.play(:repeat)
-    expect game.stage is :planning or after == game
+    expect turn.found.stage is :planning or after == turn.found
   }
 }
 
@@ -128,19 +126,12 @@ fn by_hand(take game: Game) -> Game {
 
 // Each session but the first of a term that's played at random, with its paper meddled with.
 fn later_sessions(seed: Int) -> List<Game> {
-  var game = Game(seed, :seal), seen = List<Game>()
-  while game.stage != :farewell {
-    if game.stage is :planning {
-      game.play(:sound_out(:cleo))
-      meddle(edit game)
-      if game.session() > 1 { seen.push(game) }
-    }
+  term = turns(seed, :seal, concedes: true, (edit game) => {
+    game.play(:sound_out(:cleo))
+    meddle(edit game)
+  })
 
-    yield_sometimes(edit game)
-    game.play(:proceed)
-  }
-
-  seen
+  term.map(turn => turn.left).filter(game => game.stage is :planning and game.session() > 1)
 }
 
 // The later sessions of 300 such terms, which is enough to meet every rule that can be in the way.

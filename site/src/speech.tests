@@ -1,10 +1,9 @@
-import ./chairs { meddle, played, proceed_to, yield_sometimes }
+import ./chairs { idle, meddle, played, proceed_to }
 import ./measures { Measure }
 import ./standing_orders { StandingOrder }
 
 test "the last speech names every work that passed, and no other" (seed: u16, aim: Cause) {
-  var game = Game(seed, aim)
-  while game.stage != :farewell { game.play(:proceed) }
+  game = played(seed, aim, idle)
   speech = paragraphs(game).join(" ")
   for measure in Measure.all {
     expect speech.contains(measure.title)
@@ -46,13 +45,7 @@ test "the drawer is found to hold what was shelved and hasn't passed since, once
 test "both speeches name every order that was conceded, and no other" {
   var seen = Set<(Ending?, Int)>()
   for seed in 0..100 {
-    var game = Game(seed, :seal)
-    while game.stage != :farewell {
-      if game.stage is :planning and seed % 2 == 0 { meddle(edit game) }
-      yield_sometimes(edit game)
-      game.play(:proceed)
-    }
-
+    game = played(seed, :seal, (edit it) => if seed % 2 == 0 { meddle(edit it) }, concedes: true)
     speech = paragraphs(game).join(" ")
     conceded = StandingOrder.all.filter(order => game.history.any(it => it.concession == order))
     expect StandingOrder.all.filter(order => speech.contains(order.title)) == conceded
