@@ -30,3 +30,13 @@ test "there are only three soundings, and a reload doesn't bring them back" {
   tab.click("Ines")
   expect tab.is_disabled("Sound out Ines") and tab.count(css(".sounded")) == 3
 }
+
+test "just Cleo, Fitz and Ines are said to distrust bundles" {
+  tab = first_session()
+  wary = Member.all.filter(member => {
+    tab.click(member.title)
+    tab.has_text(css(".interview"), "Distrusts bundles.")
+  })
+
+  expect wary == [:cleo, :fitz, :ines]
+}

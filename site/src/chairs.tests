@@ -28,9 +28,9 @@ pub fn played(seed: Int, aim: Cause, prepare: fn(edit Game), concedes: Bool = fa
   turns(seed, aim, prepare, concedes: concedes).pop()?.left else panic("every term has a farewell")
 }
 
-// The game with seed 1 at this stage of this session, with every paper left as the clerk made it.
-pub fn untouched(session: Int, stage: Stage) -> Game {
-  var game = Game(1, :seal)
+// The game at this stage of this session, with every paper left as the clerk made it.
+pub fn untouched(session: Int, stage: Stage, seed: Int = 1) -> Game {
+  var game = Game(seed, :seal)
   while game.session() != session or game.stage != stage {
     if game.stage is :farewell { panic("that term has no such moment") }
     game.play(:proceed)

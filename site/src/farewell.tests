@@ -1,5 +1,5 @@
 import test_tabs { css }
-import ./chairs { bully, idle, played, scheme, untouched }
+import ./chairs { bully, idle, played, proceed_to, scheme, untouched }
 import ./visits { first_session, jar_gauge_in, proceed, resume, vote_through, works_in }
 
 with test_tabs
@@ -83,4 +83,18 @@ test "a Chair who is saved by A Neutral Clerk has a last session with no forecas
   expect tab.count(css(".offers")) == 0
   proceed(tab, "Face the council")
   expect tab.has_text(css(".speech"), "conceded A Neutral Clerk")
+}
+
+test "each speech has its own words for a concession, and neither last screen has Resign" {
+  (seed, session, title, words) = each(
+    (0, 4, "The Good Sport", "When tempers rose, our Chair graciously conceded No Quiet Words."),
+    (1, 5, "A Cautionary Tale", "You conceded No Quiet Words, and it wasn’t enough."),
+  )
+  var game = untouched(1, :aftermath, seed: seed)
+  game.play(:concede(:no_quiet_words))
+  proceed_to(edit game, :farewell)
+  tab = resume(game)
+  expect tab.is_visible("Session {session} of 6") and tab.is_visible(title)
+  expect tab.has_text(css(".speech"), words)
+  expect tab.texts(css(".top-bar button")) == ["How to play", "Minutes"]
 }

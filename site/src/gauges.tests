@@ -1,6 +1,8 @@
 import test_tabs { css, role, wait }
 import ./chairs { untouched }
-import ./visits { first_session, phone, proceed, resume, tips_by_keyboard, vote_through }
+import ./visits {
+  first_session, jar_tip_in, phone, proceed, resume, tips_by_keyboard, vote_through,
+}
 
 with test_tabs
 
@@ -51,4 +53,16 @@ test "so can a finger, with one tap" {
   tab.tap(css(".jar"))
   wait(2s)
   expect tab.texts(role(:tooltip)) == ["Stones from {names}"]
+}
+
+test "an empty jar's tip says that nobody has a stone in it" {
+  expect jar_tip_in(first_session()) == "Nobody has a stone in the jar."
+}
+
+test "the briefing gives up on the aim once there are fewer sessions left than steps" {
+  (session, goal) = each(
+    (3, "You want the Rock Nets, step 1 of 4, without filling the jar."),
+    (4, "It’s too late for your aim, but not for a dignified retirement."),
+  )
+  expect resume(untouched(session, :planning)).texts(css(".goal")) == [goal]
 }

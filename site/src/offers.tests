@@ -103,3 +103,23 @@ test "a double click on the gavel never concedes, though an offer comes under th
   expect tab.bounding_boxes(css(".offer")).any(offer => offer.overlaps(pointer))
   expect offers_in(tab).size == 4 and tab.count(css("dialog")) == 0
 }
+
+test "a lone accuser's stone is reported, and withdrawn, in the singular" {
+  tab = resume(untouched(3, :aftermath, seed: 3))
+  expect tab.texts(css(".gazette h2 .label")) == ["Bridge"] and jar_gauge_in(tab) == "2 of 7"
+  expect tab.texts(css(".gazette .alarm")) == ["Into the jar: a black stone from Dov."]
+  give_up(tab, :no_quiet_words)
+  expect jar_gauge_in(tab) == "1 of 7"
+  expect tab.texts(css(".conceded")) == [
+    "The Chair then conceded No Quiet Words, and that stone was withdrawn. From now on, nobody can be sounded out.",
+  ]
+}
+
+test "an overfull jar is counted in full but drawn with seven, and a concession still saves the term" {
+  tab = resume(untouched(2, :aftermath, seed: 12))
+  expect jar_gauge_in(tab) == "10 of 7" and tab.count(css(".stone")) == 7
+  expect offers_in(tab) == ["One Question at a Time"]
+  expect tab.texts(css(".offer small")) == ["The jar would hold 6 of 7."]
+  give_up(tab, :one_question)
+  expect jar_gauge_in(tab) == "6 of 7" and tab.texts(css(".gavel")) == ["Open session 3"]
+}

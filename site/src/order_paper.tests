@@ -1,6 +1,6 @@
 // The figures here are worked out by hand from the rankings in visits.tests.
 import test_tabs { css }
-import ./chairs { bully, idle, turns }
+import ./chairs { bully, declare, idle, turns, untouched }
 import ./game { forecast }
 import ./measures { Cause }
 import ./visits { drawer_in, first_session, order_in, proceed, resume, vote_through }
@@ -98,4 +98,30 @@ test "the clerk says that a full jar would end the term, when no concession coul
       and not it.is_bound_by(:neutral_clerk)
   )
   expect resume(game).texts(css(".outlook")) == ["That would fill the jar, and end your term."]
+}
+
+test "a shelved bundle has to be restored before it can be split" {
+  tab = resume(untouched(2, :planning))
+  tab.click("Shelve Rock Nets + Infirmary")
+  expect tab.texts(css(".drawer button")) == ["Restore"]
+  tab.click("Restore Rock Nets + Infirmary")
+  expect order_in(tab) == ["Do Nothing", "Soil Beds", "Bridge", "Rock Nets + Infirmary"]
+  tab.click("Split Rock Nets + Infirmary")
+  expect order_in(tab) == ["Do Nothing", "Soil Beds", "Bridge", "Rock Nets", "Infirmary"]
+}
+
+test "a final step is marked, and can be shelved but not bundled" {
+  var game = Game(7, :seal)
+  for _ in 0..3 {
+    bully(edit game)
+    declare(edit game)
+    game.play(:proceed)
+  }
+
+  tab = resume(game)
+  expect tab.texts(css(".motion:has(.tools small) :is(.label, small)")) == ["Great Dome", "Final"]
+  expect tab.is_visible("Shelve Great Dome") and not tab.is_visible("Bundle Great Dome")
+  for title in ["Soil Beds", "Survey", "Infirmary"] {
+    expect tab.is_visible("Shelve {title}") and tab.is_visible("Bundle {title}")
+  }
 }
