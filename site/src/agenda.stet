@@ -1,6 +1,6 @@
 // The Chair's powers over the order paper.
 import json { Json }
-import ./measures { Cause, Measure, Proposal, bundle_of }
+import ./measures { Measure, Proposal, bundle_of }
 
 // The proposals in `order` are voted on. Those in the `drawer` aren't, but the members know of
 // them.
@@ -31,6 +31,15 @@ pub fn Agenda.new(docket: [Measure]) -> Agenda {
   Agenda { order, drawer: [] }
 }
 
+// An agenda that was laid out elsewhere, which has to keep the rules above.
+pub fn Agenda.of(take order: List<Proposal>, take drawer: List<Proposal>) -> Agenda {
+  proved require order.size >= 2 and order.count(proposal => proposal is :nothing) == 1
+  proved require not drawer.has(:nothing)
+  proved require every proposal in order + drawer { not proposal.hides_final() }
+
+  Agenda { order, drawer }
+}
+
 // Everything that the council could have chosen. Hiding a proposal in the drawer doesn't remove it.
 pub fn Agenda.available(self) -> List<Proposal> { @order + @drawer }
 
@@ -48,8 +57,11 @@ pub fn Agenda.is_ranked_by(self, ranking: [Proposal]) -> Bool {
 
 // How many times a measure appears, on the paper or in the drawer.
 pub spec fn Agenda.mentions(self, measure: Measure) -> Int {
-  @order.sum(proposal => times_in(proposal, measure))
-    + @drawer.sum(proposal => times_in(proposal, measure))
+  mentions_in(@order, measure) + mentions_in(@drawer, measure)
+}
+
+pub spec fn mentions_in(proposals: [Proposal], measure: Measure) -> Int {
+  proposals.sum(proposal => times_in(proposal, measure))
 }
 
 // Whether there's a bundle, on the paper or in the drawer.
@@ -193,183 +205,6 @@ fn pull(edit proposals: List<Proposal>, proposal: Proposal) -> Size {
   position = proposals.find(proposal) else panic("the change was allowed, so it's in the list")
   _ = proposals.remove(position)
   position
-}
-
-// The docket, arranged as this earlier agenda was, as far as the Chair could do that by hand.
-pub fn Agenda.repeated(self, docket: [Measure], may_bundle: Bool, may_shelve: Bool) -> Agenda {
-  proved require @pairs_with(docket)
-  claim every measure: Measure {
-    result.mentions(measure) == docket.count(it => it == measure)
-  }
-
-  claim may_bundle or not result.has_bundle()
-  claim may_shelve or result.drawer.is_empty()
-
-  // Where no rule is in the way, every proposal has its like in the same place.
-  claim if (may_shelve or @drawer.is_empty())
-      and every proposal in @order + @drawer { not must_split(proposal, docket, may_bundle) } {
-    are_alike(result.order, @order) and are_alike(result.drawer, @drawer)
-  }
-
-  // If nothing may be shelved, the drawer comes before the rest.
-  claim if not may_shelve
-      and every proposal in @order + @drawer { not must_split(proposal, docket, may_bundle) } {
-    are_alike(result.order, @drawer + @order)
-  }
-
-  order = stand_ins_for(@order, docket, may_bundle)
-  drawer = stand_ins_for(@drawer, docket, may_bundle)
-  prove every measure: Measure {
-    (drawer + order).sum(it => times_in(it, measure)) == docket.count(it => it == measure)
-  } by {
-    sum_join(drawer, order, it => times_in(it, measure))
-    prove @places_for(measure.cause) == 1
-    prove docket.count(it => it == measure) == Int(is_stand_in(measure, docket))
-    prove order.sum(it => times_in(it, measure)) + drawer.sum(it => times_in(it, measure))
-      == Int(is_stand_in(measure, docket))
-  }
-
-  prove drawer.count(it => it is :nothing) == 0
-  proof count_join(drawer, order, it => it is :nothing)
-
-  // What can't be shelved goes first, since a late place would favor it.
-  if may_shelve { Agenda { order, drawer } } else { Agenda { order: drawer + order, drawer: [] } }
-}
-
-fn stand_ins_for(earlier: [Proposal], docket: [Measure], may_bundle: Bool) -> List<Proposal> {
-  claim replaces(result, earlier, docket, may_bundle)
-
-  var proposals = List<Proposal>()
-  for at, proposal in earlier {
-    invariant replaces(proposals, earlier[..at], docket, may_bundle)
-
-    proposals.append(stand_ins(proposal, docket, may_bundle))
-  }
-
-  proposals
-}
-
-// What takes an earlier proposal's place. That's two proposals if a bundle can't be made again.
-fn stand_ins(earlier: Proposal, docket: [Measure], may_bundle: Bool) -> List<Proposal> {
-  claim replaces(result, [earlier], docket, may_bundle)
-
-  match earlier {
-    :nothing => [:nothing]
-    :single(measure) => [:single(stand_in(measure, docket))]
-    :bundle(first, second) => {
-      (a, b) = (stand_in(first, docket), stand_in(second, docket))
-      both = bundle_of(a, b)
-      if may_bundle and not both.hides_final() { [both] } else { [:single(a), :single(b)] }
-    }
-  }
-}
-
-// A comfort has no cause, so it's matched with the docket's comfort.
-fn stand_in(earlier: Measure, docket: [Measure]) -> Measure {
-  docket.first_where(measure => measure.cause == earlier.cause)
-    else panic("every docket has a step of each cause, and a comfort")
-}
-
-// Whether a list has the stand-ins for an earlier one, alike in every place unless a bundle is
-// split.
-spec fn replaces(
-  now: [Proposal],
-  earlier: [Proposal],
-  docket: [Measure],
-  may_bundle: Bool,
-) -> Bool {
-  now.size >= earlier.size
-    and (now.is_empty() or not earlier.is_empty())
-    and now.count(it => it is :nothing) == earlier.count(it => it is :nothing)
-    and (every it in now {
-      not it.hides_final() and (may_bundle or it is not :bundle(_, _))
-    })
-    and (every measure: Measure {
-      now.sum(it => times_in(it, measure))
-        == if is_stand_in(measure, docket) {
-          earlier.sum(it => times_for(it, measure.cause))
-        } else {
-          0
-        }
-    })
-    and (are_alike(now, earlier) or any it in earlier { must_split(it, docket, may_bundle) })
-}
-
-// Whether this agenda and the docket both have one step of each cause, and one comfort.
-pub spec fn Agenda.pairs_with(self, docket: [Measure]) -> Bool {
-  (every cause: Cause? {
-    @places_for(cause) == 1 and docket.any(it => it.cause == cause)
-  })
-    and every measure: Measure {
-      docket.count(it => it == measure) == Int(is_stand_in(measure, docket))
-    }
-}
-
-// How many measures have this cause, on the paper or in the drawer.
-pub spec fn Agenda.places_for(self, cause: Cause?) -> Int {
-  @order.sum(it => times_for(it, cause)) + @drawer.sum(it => times_for(it, cause))
-}
-
-// How many of a proposal's measures have this cause.
-spec fn times_for(proposal: Proposal, cause: Cause?) -> Int {
-  match proposal {
-    :nothing => 0
-    :single(measure) => Int(measure.cause == cause)
-    :bundle(a, b) => Int(a.cause == cause) + Int(b.cause == cause)
-  }
-}
-
-pub proof fn a_lone_measure_fills_its_cause(agenda: Agenda, measure: Measure) {
-  require every other: Measure {
-    if other.cause == measure.cause { agenda.mentions(other) == Int(other == measure) }
-  }
-
-  claim agenda.places_for(measure.cause) == 1
-
-  causes_are_counted(agenda.order, measure)
-  causes_are_counted(agenda.drawer, measure)
-}
-
-proof fn causes_are_counted(proposals: [Proposal], measure: Measure) {
-  require every other: Measure {
-    if other.cause == measure.cause and other != measure {
-      proposals.sum(it => times_in(it, other)) == 0
-    }
-  }
-
-  claim proposals.sum(it => times_for(it, measure.cause))
-    == proposals.sum(it => times_in(it, measure))
-
-  if proposals.size > 0 { causes_are_counted(proposals[..proposals.size - 1], measure) }
-}
-
-// Whether a measure is the docket's first with its cause.
-pub spec fn is_stand_in(measure: Measure, docket: [Measure]) -> Bool {
-  docket.first_where(it => it.cause == measure.cause) == measure
-}
-
-// Whether a proposal can't be made again, since it's a bundle and that's forbidden, or since one of
-// its halves would now be a final step.
-spec fn must_split(proposal: Proposal, docket: [Measure], may_bundle: Bool) -> Bool {
-  proposal is :bundle(a, b)
-    and (not may_bundle or any step in docket {
-      step.is_final() and (step.cause == a.cause or step.cause == b.cause)
-    })
-}
-
-// Whether two lists have proposals of the same shapes and causes, in the same order.
-pub spec fn are_alike(these: [Proposal], those: [Proposal]) -> Bool {
-  these.size == those.size and every i in 0..these.size { is_like(these[i], those[i]) }
-}
-
-spec fn is_like(this: Proposal, that: Proposal) -> Bool {
-  match (this, that) {
-    (:nothing, :nothing) => true
-    (:single(a), :single(b)) => a.cause == b.cause
-    (:bundle(a, b), :bundle(c, d)) =>
-      (a.cause, b.cause) == (c.cause, d.cause) or (a.cause, b.cause) == (d.cause, c.cause)
-    else => false
-  }
 }
 
 pub Agenda is Json

@@ -129,14 +129,14 @@ test "a ranking of five fits a laptop, under the longest briefing" {
 
 test "a repeated paper of five fits a laptop, under the longest line or forecast" {
   set_time_limit(2m)
-  fives = many_later_sessions().filter(game => game.repeated().order.size == 5)
+  fives = many_later_sessions().filter(game => repeats.repeated(game).order.size == 5)
   longest_line = fives.first_where(game => {
     last = game.history[game.history.size - 1]
     last.agenda.has_bundle() and last.concession == :open_drawer
   })
 
   longest_forecast = fives.filter(game => not game.is_bound_by(:neutral_clerk)).max_by(game => {
-    expected = forecast(game.council(), game.sounded, game.repeated())
+    expected = forecast(game.council(), game.sounded, repeats.repeated(game))
     (jar.stones_after(game.history + [expected]).size >= 7, expected.accusations().size)
   })
 

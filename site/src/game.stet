@@ -1,12 +1,13 @@
 // A whole term of office, from the first session to the last word.
 import json { Json }
-import ./agenda { Agenda, Change, a_lone_measure_fills_its_cause, are_alike, is_stand_in }
+import ./agenda { Agenda, Change }
 import ./concessions { has_conceded, keeps_orders, may_concede, offers_after }
 import ./jar
 import ./measures { Cause, Measure }
 import ./members { Member }
 import ./minutes { Minutes, hold_session, sessions }
 import ./opinions { Council, Mind, as_known, council_for, rankings_of }
+import ./repeats { can_repeat, repeated }
 import ./standing_orders { StandingOrder }
 import ./town { Town, has_passed, is_settled, town_after, works_after }
 import ./troubles { Trouble, almanac }
@@ -122,6 +123,17 @@ pub fn Game.session(self) -> Int {
 
 pub fn Game.coming(self) -> Trouble { almanac(@seed)[@session() - 1] }
 
+// The measures that are due in the session that's being planned.
+pub fn Game.docket(self) -> List<Measure> {
+  require @stage is :planning
+  claim every measure: Measure {
+    result.count(it => it == measure)
+      == Int(is_due_after(@history, measure, almanac(@seed)[@history.size]))
+  }
+
+  docket_after(@seed, @history)
+}
+
 // What the members want in the current session, secrets and all.
 pub fn Game.council(self) -> Council {
   // Their minds are made up in the town as it stands, and not as it stood in an earlier session.
@@ -227,6 +239,22 @@ pub fn Game.is_bound_by(self, order: StandingOrder) -> Bool {
   has_conceded(@history[..@session() - 1], order)
 }
 
+pub fn Game.allows(self, change: Change) -> Bool {
+  if change is :shelve(_) and @is_bound_by(:open_drawer) { return false }
+  if change is :bundle(_, _) and @is_bound_by(:one_question) { return false }
+  @stage is :planning and @agenda.allows(change)
+}
+
+// The measures that the Chair could bundle this one with.
+pub fn Game.partners(self, measure: Measure) -> List<Measure> {
+  @agenda.partners(measure).filter(other => @allows(:bundle(measure, other)))
+}
+
+pub fn Game.can_sound_out(self, member: Member) -> Bool {
+  if @is_bound_by(:no_quiet_words) { return false }
+  @stage is :planning and @sounded.size < soundings and not @sounded.has(member)
+}
+
 // Whether every one of the session's votes has been taken, so that the result is next.
 pub spec fn Game.awaits_declaration(self) -> Bool {
   @stage is :voting(shown) and shown == @agenda.order.size - 1
@@ -280,7 +308,7 @@ pub fn Game.play(edit self, move: Move) {
         and not (change is :bundle(_, _) and has_conceded(@history, :one_question)) {
       @agenda.results_from(old @agenda, change)
     } else if move is :repeat and @history.size > 0 {
-      @agenda == (old self).repeated()
+      @agenda == repeated(old self)
     } else {
       @agenda == old @agenda
     }
@@ -291,132 +319,11 @@ pub fn Game.play(edit self, move: Move) {
 
   match move {
     :arrange(change) => if @allows(change) { @agenda.apply(change) }
-    :repeat => if @can_repeat() { @agenda = @repeated() }
+    :repeat => if can_repeat(self) { @agenda = repeated(self) }
     :sound_out(member) => if @can_sound_out(member) { @sounded.push(member) }
     :concede(order) => if @offers().has(order) { @concede(order) }
     :proceed => @proceed()
   }
-}
-
-pub fn Game.allows(self, change: Change) -> Bool {
-  if change is :shelve(_) and @is_bound_by(:open_drawer) { return false }
-  if change is :bundle(_, _) and @is_bound_by(:one_question) { return false }
-  @stage is :planning and @agenda.allows(change)
-}
-
-// The measures that the Chair could bundle this one with.
-pub fn Game.partners(self, measure: Measure) -> List<Measure> {
-  @agenda.partners(measure).filter(other => @allows(:bundle(measure, other)))
-}
-
-pub fn Game.can_repeat(self) -> Bool { @stage is :planning and not @history.is_empty() }
-
-// This session's business, arranged as last session's was when its vote was called.
-pub fn Game.repeated(self) -> Agenda {
-  require @can_repeat()
-  claim is_lawful(@history, almanac(@seed)[@history.size], result)
-
-  // It has last session's order, bundles and drawer, unless that would break another rule.
-  spec last = @history[@history.size - 1].agenda
-  spec bundles_final = any proposal in last.order + last.drawer {
-    proposal is :bundle(a, b) and any step: Measure {
-      step.is_final()
-        and is_due_after(@history, step, almanac(@seed)[@history.size])
-        and (step.cause == a.cause or step.cause == b.cause)
-    }
-  }
-
-  claim if keeps_orders(@history, last) and not bundles_final {
-    are_alike(result.order, last.order) and are_alike(result.drawer, last.drawer)
-  }
-
-  // Under The Open Drawer, what was shelved comes first.
-  claim if has_conceded(@history, :open_drawer)
-      and not (last.has_bundle() and has_conceded(@history, :one_question))
-      and not bundles_final {
-    are_alike(result.order, last.drawer + last.order)
-  }
-
-  docket = docket_after(@seed, @history)
-  proof sessions_pair_off(self, docket)
-  prove every step in docket { is_due_after(@history, step, almanac(@seed)[@history.size]) }
-  @history[@history.size - 1].agenda.repeated(
-    docket,
-    may_bundle: not @is_bound_by(:one_question),
-    may_shelve: not @is_bound_by(:open_drawer),
-  )
-}
-
-// Everything in last session's business has just one stand-in in this session's.
-proof fn sessions_pair_off(game: Game, docket: [Measure]) {
-  require game.can_repeat()
-  require every measure: Measure {
-    docket.count(it => it == measure)
-      == Int(is_due_after(game.history, measure, almanac(game.seed)[game.history.size]))
-  }
-
-  claim game.history[game.history.size - 1].agenda.pairs_with(docket)
-
-  (troubles, held) = (almanac(game.seed), game.history.size)
-  a_comfort_is_unbuilt_until_due(game, held - 1)
-  a_comfort_is_unbuilt_until_due(game, held)
-  one_of_each_is_due(game.history[..held - 1], troubles[held - 1])
-  one_of_each_is_due(game.history, troubles[held])
-  last = game.history[held - 1].agenda
-  prove every measure: Measure {
-    if is_due_after(game.history[..held - 1], measure, troubles[held - 1]) {
-      last.places_for(measure.cause) == 1
-    }
-  } by {
-    a_lone_measure_fills_its_cause(last, measure)
-  }
-
-  prove every measure: Measure {
-    docket.count(it => it == measure) == Int(is_stand_in(measure, docket))
-  } by {
-    if docket.first_where(it => it.cause == measure.cause) is some(first) {
-      prove docket.count(it => it == first) >= 1
-      prove is_due_after(game.history, first, troubles[held])
-    }
-  }
-}
-
-// Each trouble comes once, and its comfort is only put to the council then.
-proof fn a_comfort_is_unbuilt_until_due(game: Game, session: Size) {
-  require session <= game.history.size and session < sessions
-  claim not has_passed(game.history[..session], almanac(game.seed)[session].comfort)
-
-  troubles = almanac(game.seed)
-  comfort = troubles[session].comfort
-  permutation_distinct(troubles, Trouble.all, trouble => trouble.comfort)
-  if game.history[..session].find_where(it => it.winner.includes(comfort)) is some(earlier) {
-    prove game.history[earlier].agenda.mentions(comfort) >= 1
-    prove troubles[earlier].comfort == comfort
-  }
-}
-
-proof fn one_of_each_is_due(history: [Minutes], coming: Trouble) {
-  require not is_settled(history) and not has_passed(history, coming.comfort)
-  claim every cause: Cause? {
-    any measure: Measure {
-      measure.cause == cause and is_due_after(history, measure, coming)
-    }
-  }
-
-  claim every a: Measure {
-    every b: Measure {
-      if a.cause == b.cause
-          and is_due_after(history, a, coming)
-          and is_due_after(history, b, coming) {
-        a == b
-      }
-    }
-  }
-}
-
-pub fn Game.can_sound_out(self, member: Member) -> Bool {
-  if @is_bound_by(:no_quiet_words) { return false }
-  @stage is :planning and @sounded.size < soundings and not @sounded.has(member)
 }
 
 fn Game.concede(edit self, order: StandingOrder) {
@@ -426,18 +333,6 @@ fn Game.concede(edit self, order: StandingOrder) {
   spec before = @history[last]
   @history[last].concede(order)
   proof a_concession_saves_the_term(@history, before, order)
-}
-
-// The jar is left no fuller than it was before the session.
-proof fn a_concession_saves_the_term(history: [Minutes], before: Minutes, order: StandingOrder) {
-  require history.size > 0 and not is_over(history[..history.size - 1])
-  require history[history.size - 1].adds_concession(before, order)
-  require may_concede(history[..history.size - 1], before, order)
-  claim not is_over(history)
-
-  earlier = history[..history.size - 1]
-  prove every member: Member { jar.grudges(history, member) <= jar.grudges(earlier, member) }
-  prove jar.all_grudges(history) <= jar.all_grudges(earlier)
 }
 
 fn Game.proceed(edit self) {
@@ -455,6 +350,18 @@ fn Game.proceed(edit self) {
     }
     :aftermath | :farewell => @stage = :farewell
   }
+}
+
+// The jar is left no fuller than it was before the session.
+proof fn a_concession_saves_the_term(history: [Minutes], before: Minutes, order: StandingOrder) {
+  require history.size > 0 and not is_over(history[..history.size - 1])
+  require history[history.size - 1].adds_concession(before, order)
+  require may_concede(history[..history.size - 1], before, order)
+  claim not is_over(history)
+
+  earlier = history[..history.size - 1]
+  prove every member: Member { jar.grudges(history, member) <= jar.grudges(earlier, member) }
+  prove jar.all_grudges(history) <= jar.all_grudges(earlier)
 }
 
 pub Stage is Json

@@ -12,6 +12,7 @@ import ./members { Member }
 import ./minutes { Minutes }
 import ./office
 import ./prose { listed, names_of }
+import ./repeats
 import ./voting { Division, Side }
 
 // A neutral clerk has nothing `expected`.
@@ -58,10 +59,10 @@ view Heading(game: Game) {
 
   <div class="heading">
     <h2>"Order Paper"</h2>
-    if game.can_repeat() {
+    if repeats.can_repeat(game) {
       <button
         class="tool"
-        on.click={@repeated = if office.play(:repeat) { game.repeated() } else { none }}
+        on.click={@repeated = if office.play(:repeat) { repeats.repeated(game) } else { none }}
       >
         <Icon name={icons.history}/>"Same as last time"
       </button>

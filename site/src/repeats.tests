@@ -88,10 +88,10 @@ test "a bundle is split where it stands if it would have a final step, and no ot
   var last = Agenda([:ribs, :beds, :survey, :owls])
   for change in [Change.bundle(:ribs, :owls), :bundle(:beds, :survey)] { last.apply(change) }
   docket = [Measure.dome, :beds, :survey, :bell]
-  expect titles(last.repeated(docket, may_bundle: true, may_shelve: true).order)
+  expect titles(arranged_like(last, docket, may_bundle: true, may_shelve: true).order)
     == "Do Nothing, Great Dome, Alarm Bell, Soil Beds + Survey"
   last.apply(:shelve(:bundle(:ribs, :owls)))
-  expect titles(last.repeated(docket, may_bundle: true, may_shelve: true).drawer)
+  expect titles(arranged_like(last, docket, may_bundle: true, may_shelve: true).drawer)
     == "Great Dome, Alarm Bell"
 }
 
@@ -136,7 +136,7 @@ fn later_sessions(seed: Int) -> List<Game> {
 
 // The later sessions of 300 such terms, which is enough to meet every rule that can be in the way.
 pub fn many_later_sessions() -> List<Game> {
-  List.filled_by(300, seed => later_sessions(seed)).flat_map(sessions => sessions)
+  List.filled_by(300, seed => later_sessions(seed)).flat_map(games => games)
 }
 
 fn check_repeat(game: Game) {
@@ -157,7 +157,7 @@ test "that's so when an order or a final step is in the way too" {
   var (unshelved, unbundled, finals) = (0, 0, 0)
   for game in many_later_sessions() {
     check_repeat(game)
-    (last, next) = (game.history[game.history.size - 1].agenda, game.repeated())
+    (last, next) = (game.history[game.history.size - 1].agenda, repeated(game))
     if next.drawer.size < last.drawer.size { unshelved += 1 }
     if next.available().size > last.available().size {
       if game.is_bound_by(:one_question) { unbundled += 1 } else { finals += 1 }

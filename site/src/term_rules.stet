@@ -135,11 +135,3 @@ pub proof fn whatever_is_called_first_loses(game: Game) {
     }
   }
 }
-
-// "Same as last time" gives the same paper whatever has been arranged this session, so a second
-// press changes nothing.
-pub proof fn a_repeat_ignores_this_session(a: Game, b: Game) {
-  require a.stage is :planning and b.stage is :planning and a.history.size > 0
-  require a.seed == b.seed and identical(a.history, b.history)
-  claim a.repeated() == b.repeated()
-}
