@@ -131,7 +131,7 @@ test "a repeated paper of five fits a laptop, under the longest line or forecast
   set_time_limit(2m)
   fives = many_later_sessions().filter(game => repeats.repeated(game).order.size == 5)
   longest_line = fives.first_where(game => {
-    last = game.history[game.history.size - 1]
+    last = game.latest()
     last.agenda.has_bundle() and last.concession == :open_drawer
   })
 
@@ -166,7 +166,7 @@ test "the offers fit a laptop, under the most accusations" {
   set_time_limit(2m)
   count = each(1, 4)
   game = fullest(:aftermath, it => if it.offers().size == count {
-    it.history[it.history.size - 1].accusations().size
+    it.latest().accusations().size
   } else {
     0
   })

@@ -51,6 +51,9 @@ pub type Game {
     :aftermath | :farewell => not has_conceded(@history[..@history.size - 1], :no_quiet_words)
   }
 
+// The trouble that's coming in the session after these.
+spec fn trouble_after(seed: Int, history: [Minutes]) -> Trouble { almanac(seed)[history.size] }
+
 // Whether the term is still running, and the agenda keeps to the standing orders and has just the
 // business that's due, once each.
 pub spec fn is_lawful(earlier: [Minutes], coming: Trouble, agenda: Agenda) -> Bool {
@@ -60,7 +63,7 @@ pub spec fn is_lawful(earlier: [Minutes], coming: Trouble, agenda: Agenda) -> Bo
 }
 
 fn is_in_order(seed: Int, earlier: [Minutes], agenda: Agenda) -> Bool {
-  claim result == (earlier.size < 6 and is_lawful(earlier, almanac(seed)[earlier.size], agenda))
+  claim result == (earlier.size < 6 and is_lawful(earlier, trouble_after(seed, earlier), agenda))
   claim never panics
   claim terminates
 
@@ -74,7 +77,7 @@ fn docket_after(seed: Int, history: [Minutes]) -> List<Measure> {
   require history.size < sessions
   claim every measure: Measure {
     result.count(it => it == measure)
-      == Int(is_due_after(history, measure, almanac(seed)[history.size]))
+      == Int(is_due_after(history, measure, trouble_after(seed, history)))
   }
 
   Town { works: works_after(history) }.docket(almanac(seed)[history.size])
@@ -98,7 +101,7 @@ pub fn Game.new(seed: Int, aim: Cause) -> Game {
 // The agenda that the Chair is handed. In every other session, two measures arrive bundled,
 // unless a standing order forbids it.
 fn clerks_draft(seed: Int, history: [Minutes]) -> Agenda {
-  claim is_over(history) or is_lawful(history, almanac(seed)[history.size], result)
+  claim is_over(history) or is_lawful(history, trouble_after(seed, history), result)
 
   coming = almanac(seed)[history.size]
   docket = docket_after(seed, history)
@@ -121,15 +124,29 @@ pub fn Game.session(self) -> Int {
   if @stage is :planning | :voting(_) { @history.size + 1 } else { @history.size }
 }
 
-pub fn Game.coming(self) -> Trouble { almanac(@seed)[@session() - 1] }
+// The minutes of the last session whose result was declared.
+pub fn Game.latest(self) -> read Minutes {
+  require not @history.is_empty()
+  claim @history.last() == result
+
+  @history[@history.size - 1]
+}
+
+// The trouble that follows the current session.
+pub fn Game.coming(self) -> Trouble {
+  claim if @stage is :planning | :voting(_) { result == trouble_after(@seed, @history) }
+
+  almanac(@seed)[@session() - 1]
+}
+
+pub spec fn Game.is_due(self, measure: Measure) -> Bool {
+  is_due_after(@history, measure, @coming())
+}
 
 // The measures that are due in the session that's being planned.
 pub fn Game.docket(self) -> List<Measure> {
   require @stage is :planning
-  claim every measure: Measure {
-    result.count(it => it == measure)
-      == Int(is_due_after(@history, measure, almanac(@seed)[@history.size]))
-  }
+  claim every measure: Measure { result.count(it => it == measure) == Int(@is_due(measure)) }
 
   docket_after(@seed, @history)
 }
@@ -137,9 +154,7 @@ pub fn Game.docket(self) -> List<Measure> {
 // What the members want in the current session, secrets and all.
 pub fn Game.council(self) -> Council {
   // Their minds are made up in the town as it stands, and not as it stood in an earlier session.
-  claim if @stage is :planning | :voting(_) {
-    result == council_for(@seed, @town(), almanac(@seed)[@history.size])
-  }
+  claim if @stage is :planning | :voting(_) { result == council_for(@seed, @town(), @coming()) }
 
   @council_in(@session())
 }
@@ -216,13 +231,13 @@ pub fn Game.offers(self) -> List<StandingOrder> {
   claim every order: StandingOrder { result.has(order) == @is_offering(order) }
 
   if @stage is not :aftermath { return [] }
-  offers_after(@history[..@history.size - 1], @history[@history.size - 1])
+  offers_after(@history[..@history.size - 1], @latest())
 }
 
 pub spec fn Game.is_offering(self, order: StandingOrder) -> Bool {
   @stage is :aftermath
-    and @history[@history.size - 1].concession is none
-    and may_concede(@history[..@history.size - 1], @history[@history.size - 1], order)
+    and @latest().concession is none
+    and may_concede(@history[..@history.size - 1], @latest(), order)
 }
 
 // Whether a move would give up a power, or a term that a concession could save.
@@ -267,7 +282,7 @@ pub fn Game.play(edit self, move: Move) {
   claim if move is :concede(order) and (old self).is_offering(order) {
     last = (old @history).size - 1
     @history[..last] == (old @history)[..last]
-      and @history[last].adds_concession((old @history)[last], order)
+      and @latest().adds_concession((old self).latest(), order)
   } else {
     @history == old @history or @history == old @history + [(old self).outcome()]
   }
@@ -276,7 +291,7 @@ pub fn Game.play(edit self, move: Move) {
   claim if move is :concede(order) and (old self).is_offering(order) {
     not is_over(@history) and every member: Member {
       jar.grudges(@history, member)
-        == jar.grudges(old @history, member) - Int(@history[@history.size - 1].has_wronged(member))
+        == jar.grudges(old @history, member) - Int(@latest().has_wronged(member))
     }
   }
 

@@ -81,7 +81,7 @@ view Heading(game: Game) {
 
 // What became of last session's arrangement, in a game whose paper has just repeated it.
 fn repeat_remark(game: Game) -> Text {
-  last = game.history[game.history.size - 1].agenda
+  last = game.latest().agenda
   var exceptions = List<Text>()
   if game.agenda.available().size > last.available().size {
     exceptions.push(

@@ -120,9 +120,11 @@ test "the button replaces what was arranged, keeps the soundings, and does no mo
 // Whether last session had a bundle with a step of a cause whose final step is now due.
 fn has_final_in_the_way(game: Game) -> Bool {
   finals = game.agenda.available().flat_map(it => it.measures()).filter(it => it.is_final())
-  game.history[game.history.size - 1].agenda.available().any(
-    proposal => proposal is :bundle(a, b) and finals.any(it => [a.cause, b.cause].has(it.cause))
-  )
+  game.latest().agenda
+    .available()
+    .any(
+      proposal => proposal is :bundle(a, b) and finals.any(it => [a.cause, b.cause].has(it.cause))
+    )
 }
 
 test "the line says which rule kept something from being repeated" {
@@ -141,7 +143,7 @@ test "the line says which rule kept something from being repeated" {
   ]
   for (conceded, has_final, exception) in cases {
     game = games.first_where(it => {
-      last = it.history[it.history.size - 1]
+      last = it.latest()
       last.concession == conceded
         and (last.agenda.has_bundle() or not last.agenda.drawer.is_empty())
         and has_final_in_the_way(it) == has_final

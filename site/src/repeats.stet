@@ -15,15 +15,13 @@ pub fn can_repeat(game: Game) -> Bool { game.stage is :planning and not game.his
 // This session's business, arranged as last session's was when its vote was called.
 pub fn repeated(game: Game) -> Agenda {
   require can_repeat(game)
-  claim is_lawful(game.history, almanac(game.seed)[game.history.size], result)
+  claim is_lawful(game.history, game.coming(), result)
 
   // It has last session's order, bundles and drawer, unless that would break another rule.
-  spec last = game.history[game.history.size - 1].agenda
+  spec last = game.latest().agenda
   spec bundles_final = any proposal in last.order + last.drawer {
     proposal is :bundle(a, b) and any step: Measure {
-      step.is_final()
-        and is_due_after(game.history, step, almanac(game.seed)[game.history.size])
-        and (step.cause == a.cause or step.cause == b.cause)
+      step.is_final() and game.is_due(step) and (step.cause == a.cause or step.cause == b.cause)
     }
   }
 
@@ -40,12 +38,9 @@ pub fn repeated(game: Game) -> Agenda {
 
   docket = game.docket()
   proof sessions_pair_off(game, docket)
-  prove every step in docket {
-    is_due_after(game.history, step, almanac(game.seed)[game.history.size])
-  }
-
+  prove every step in docket { game.is_due(step) }
   arranged_like(
-    game.history[game.history.size - 1].agenda,
+    game.latest().agenda,
     docket,
     may_bundle: not game.is_bound_by(:one_question),
     may_shelve: not game.is_bound_by(:open_drawer),
@@ -63,18 +58,17 @@ pub proof fn a_repeat_ignores_this_session(a: Game, b: Game) {
 proof fn sessions_pair_off(game: Game, docket: [Measure]) {
   require can_repeat(game)
   require every measure: Measure {
-    docket.count(it => it == measure)
-      == Int(is_due_after(game.history, measure, almanac(game.seed)[game.history.size]))
+    docket.count(it => it == measure) == Int(game.is_due(measure))
   }
 
-  claim pair_off(game.history[game.history.size - 1].agenda, docket)
+  claim pair_off(game.latest().agenda, docket)
 
   (troubles, held) = (almanac(game.seed), game.history.size)
   a_comfort_is_unbuilt_until_due(game, held - 1)
   a_comfort_is_unbuilt_until_due(game, held)
   one_of_each_is_due(game.history[..held - 1], troubles[held - 1])
   one_of_each_is_due(game.history, troubles[held])
-  last = game.history[held - 1].agenda
+  last = game.latest().agenda
   prove every measure: Measure {
     if is_due_after(game.history[..held - 1], measure, troubles[held - 1]) {
       places_for(last, measure.cause) == 1
@@ -88,7 +82,7 @@ proof fn sessions_pair_off(game: Game, docket: [Measure]) {
   } by {
     if docket.first_where(it => it.cause == measure.cause) is some(first) {
       prove docket.count(it => it == first) >= 1
-      prove is_due_after(game.history, first, troubles[held])
+      prove game.is_due(first)
     }
   }
 }

@@ -16,7 +16,7 @@ fn drawer(game: Game) -> Text { titles(game.agenda.drawer) }
 fn pass(edit game: Game, changes: [Change]) -> Text {
   for change in changes { game.play(:arrange(change)) }
   declare(edit game)
-  game.history[game.history.size - 1].winner.title()
+  game.latest().winner.title()
 }
 
 fn open_and_repeat(edit game: Game) {
@@ -100,7 +100,7 @@ fn by_hand(take game: Game) -> Game {
   for proposal in copy game.agenda.drawer { game.play(:arrange(:restore(proposal))) }
   split_all(edit game)
   business = game.agenda.order.flat_map(proposal => proposal.measures())
-  last = copy game.history[game.history.size - 1].agenda
+  last = copy game.latest().agenda
 
   // What was shelved is placed first, and stays there if it can't be shelved again.
   for earlier in last.drawer + last.order {
@@ -157,7 +157,7 @@ test "that's so when an order or a final step is in the way too" {
   var (unshelved, unbundled, finals) = (0, 0, 0)
   for game in many_later_sessions() {
     check_repeat(game)
-    (last, next) = (game.history[game.history.size - 1].agenda, repeated(game))
+    (last, next) = (game.latest().agenda, repeated(game))
     if next.drawer.size < last.drawer.size { unshelved += 1 }
     if next.available().size > last.available().size {
       if game.is_bound_by(:one_question) { unbundled += 1 } else { finals += 1 }

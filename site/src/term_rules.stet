@@ -1,12 +1,11 @@
 // What follows from a Game's claims, for any term that was played or read from a save.
 import ./agenda { Agenda, plain_papers_agree }
-import ./game { Game, is_due_after, is_lawful, is_over }
+import ./game { Game, is_over }
 import ./measures { Cause, Measure }
 import ./minutes { a_beatable_opener_loses }
 import ./opinions { any_opener_has_a_rival, council_for, rankings_of }
 import ./standing_orders { StandingOrder }
 import ./town { Town, has_passed }
-import ./troubles { almanac }
 import ./voting { support }
 
 // No session is held, or even opened, once the jar is full or a cause is finished.
@@ -78,7 +77,7 @@ pub proof fn one_final_step_passes_at_most(game: Game, a: Measure, b: Measure) {
   no_session_follows_an_ending(game)
   last = game.history.size - 1
   prove not has_passed(game.history[..last], a) and not has_passed(game.history[..last], b)
-  prove game.history[last].winner.includes(a) and game.history[last].winner.includes(b)
+  prove game.latest().winner.includes(a) and game.latest().winner.includes(b)
 }
 
 // The last scenes tell of a cause just when all four of its steps passed.
@@ -109,8 +108,7 @@ proof fn the_paper_has_the_docket(game: Game, town: Town) {
   require game.stage is :planning | :voting(_)
   require every measure: Measure { town.has(measure) == has_passed(game.history, measure) }
   claim every measure: Measure {
-    game.agenda.mentions(measure)
-      == Int(town.is_due(measure, almanac(game.seed)[game.history.size]))
+    game.agenda.mentions(measure) == Int(town.is_due(measure, game.coming()))
   }
 }
 
@@ -122,7 +120,7 @@ pub proof fn whatever_is_called_first_loses(game: Game) {
 
   order = game.agenda.order
   if game.outcome() returns minutes {
-    (town, coming) = (game.town(), almanac(game.seed)[game.history.size])
+    (town, coming) = (game.town(), game.coming())
     council = council_for(game.seed, town, coming)
     plain = Agenda(town.docket(coming))
     the_paper_has_the_docket(game, town)
