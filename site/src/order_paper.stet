@@ -12,7 +12,7 @@ import ./members { Member }
 import ./minutes { Minutes }
 import ./office
 import ./prose { listed, names_of }
-import ./repeats
+import ./repeats { Obstacle }
 import ./voting { Division, Side }
 
 // A neutral clerk has nothing `expected`.
@@ -79,29 +79,16 @@ view Heading(game: Game) {
   </div>
 }
 
-// What became of last session's arrangement, in a game whose paper has just repeated it.
 fn repeat_remark(game: Game) -> Text {
-  last = game.latest().agenda
-  var exceptions = List<Text>()
-  if game.agenda.available().size > last.available().size {
-    exceptions.push(
-      if game.is_bound_by(:one_question) {
-        "One Question at a Time forbids bundles"
-      } else {
-        "a final step can’t be bundled"
-      }
-    )
-  }
+  excuses = repeats.obstacles(game).map(obstacle => Text(excuse_for(obstacle)))
+  if excuses.is_empty() { return "Arranged as last time, with this session’s business." }
+  "Arranged as last time, but {listed(excuses)}."
+}
 
-  if game.agenda.drawer.size < last.drawer.size {
-    exceptions.push("The Open Drawer puts what was shelved first")
-  }
-
-  if exceptions.is_empty() {
-    return "Arranged as last time, with this session’s business."
-  }
-
-  "Arranged as last time, but {listed(exceptions)}."
+table excuse_for(obstacle: Obstacle) -> Str {
+  :one_question => "One Question at a Time forbids bundles"
+  :final_step => "a final step can’t be bundled"
+  :open_drawer => "The Open Drawer puts what was shelved first"
 }
 
 view Tools(game: Game, proposal: Proposal) {

@@ -6,6 +6,7 @@ import ./measures { Cause, Measure }
 import ./minutes { Minutes, sessions }
 import ./stand_ins {
   a_lone_measure_fills_its_cause, are_alike, arranged_like, is_stand_in, pair_off, places_for,
+  would_hide_final,
 }
 import ./town { has_passed, is_settled }
 import ./troubles { Trouble, almanac }
@@ -45,6 +46,28 @@ pub fn repeated(game: Game) -> Agenda {
     may_bundle: not game.is_bound_by(:one_question),
     may_shelve: not game.is_bound_by(:open_drawer),
   )
+}
+
+// A rule that keeps last session's arrangement from being repeated exactly.
+pub type Obstacle = one_question | final_step | open_drawer
+
+// One Question at a Time splits every bundle, so a final step is then no further obstacle.
+pub fn obstacles(game: Game) -> List<Obstacle> {
+  require can_repeat(game)
+
+  last = game.latest().agenda
+  var found = List<Obstacle>()
+  if last.has_bundle() {
+    docket = game.docket()
+    if game.is_bound_by(:one_question) {
+      found.push(:one_question)
+    } else if last.available().any(proposal => would_hide_final(proposal, docket)) {
+      found.push(:final_step)
+    }
+  }
+
+  if not last.drawer.is_empty() and game.is_bound_by(:open_drawer) { found.push(:open_drawer) }
+  found
 }
 
 // The paper is the same whatever has been arranged this session, so a second press changes nothing.

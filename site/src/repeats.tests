@@ -142,7 +142,7 @@ pub fn many_later_sessions() -> List<Game> {
 fn check_repeat(game: Game) {
   var after = copy game
   after.play(:repeat)
-  expect after == by_hand(game)
+  expect after == by_hand(game) and obstacles(game) == obstacles_seen(game)
   expect json.try_decode<Game>(json.encode(after)) == after
   after.play(:repeat)
   expect after == by_hand(game)
@@ -152,17 +152,24 @@ test "repeating leaves the game that copying by hand would, once or twice" (seed
   for game in later_sessions(seed) { check_repeat(game) }
 }
 
-test "that's so when an order or a final step is in the way too" {
-  set_time_limit(2m)
-  var (unshelved, unbundled, finals) = (0, 0, 0)
-  for game in many_later_sessions() {
-    check_repeat(game)
-    (last, next) = (game.latest().agenda, repeated(game))
-    if next.drawer.size < last.drawer.size { unshelved += 1 }
-    if next.available().size > last.available().size {
-      if game.is_bound_by(:one_question) { unbundled += 1 } else { finals += 1 }
-    }
+// The obstacles that show in a repeated paper. It has as many measures as the last, so it has more
+// proposals just if a bundle was split. Splitting only adds to the drawer, so only an order shrinks
+// it.
+fn obstacles_seen(game: Game) -> List<Obstacle> {
+  (last, next) = (game.latest().agenda, repeated(game))
+  var seen = List<Obstacle>()
+  if next.available().size > last.available().size {
+    seen.push(if game.is_bound_by(:one_question) { :one_question } else { :final_step })
   }
 
-  expect unshelved >= 10 and unbundled >= 10 and finals >= 10
+  if next.drawer.size < last.drawer.size { seen.push(:open_drawer) }
+  seen
+}
+
+test "repeating agrees with copying by hand when an order or a final step is in the way" {
+  set_time_limit(2m)
+  games = many_later_sessions()
+  for game in games { check_repeat(game) }
+  met = games.flat_map(obstacles_seen)
+  expect Obstacle.all.all(obstacle => met.count(it => it == obstacle) >= 10)
 }

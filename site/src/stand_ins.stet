@@ -78,6 +78,11 @@ fn stand_ins(earlier: Proposal, docket: [Measure], may_bundle: Bool) -> List<Pro
   }
 }
 
+// Whether an earlier bundle would have a final step in it, if it were made again.
+pub fn would_hide_final(earlier: Proposal, docket: [Measure]) -> Bool {
+  earlier is :bundle(a, b) and (stand_in(a, docket).is_final() or stand_in(b, docket).is_final())
+}
+
 // A comfort has no cause, so it's matched with the docket's comfort.
 fn stand_in(earlier: Measure, docket: [Measure]) -> Measure {
   docket.first_where(measure => measure.cause == earlier.cause)
