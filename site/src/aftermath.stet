@@ -1,10 +1,12 @@
 // What the members make of a result, and what becomes of the town.
-import ./game { Ending, Game }
+import ./footing { footing_in }
+import ./game { Game }
 import ./jar
 import ./labels { Label }
 import ./members { Member, seats }
 import ./minutes { Minutes }
 import ./news
+import ./notices
 import ./opinions { lesson_of }
 import ./portrait { Expression, Portrait }
 import ./prose { names_of }
@@ -46,6 +48,7 @@ pub view Gazette(game: Game, minutes: Minutes) {
   live ayes = @last_vote.tally(@last_vote.winning_side())
   live accusers = minutes.accusations().map(accusation => accusation.member)
   live forgivers = jar.forgivers(jar.stones_after(game.history[..game.session() - 1]), minutes)
+  live footing = footing_in(game)
 
   <article class="gazette">
     <p class="masthead">"The Nether Flue Echo"</p>
@@ -83,14 +86,10 @@ pub view Gazette(game: Game, minutes: Minutes) {
       </p>
     }
     if @accusers.is_empty() { <p>"The Chair was thanked for an impartial evening."</p> }
-    if game.ending() == Ending.noticed {
+    if @footing is not :safe(_) {
       <p class="verdict">
-        "The jar is full. "
-        if game.offers().is_empty() {
-          "The Chair has been asked to stay behind."
-        } else {
-          "Only a concession can save the Chair."
-        }
+        {notices.verdict(@footing)}
+        if @footing is :lost { " The Chair has been asked to stay behind." }
       </p>
     }
   </article>

@@ -1,8 +1,9 @@
 // What a screen reader is told of each vote, result and concession.
 import ./floor { is_upset }
-import ./game { Ending, Game }
-import ./jar
+import ./footing { footing_in }
+import ./game { Game }
 import ./minutes { Minutes }
+import ./notices
 import ./prose { names_of }
 import ./voting { Division, Side }
 
@@ -38,22 +39,14 @@ fn vote_in_words(division: Division, guess: read Division?) -> Text {
 
 // `minutes` are the last in the game's history.
 fn result_in_words(game: Game, minutes: Minutes) -> Text {
+  verdict = notices.verdict(footing_in(game))
   if minutes.concession is some(order) {
-    return "You conceded {order.title}. From session {game.session() + 1}, {order.cost}. {jar_in_words(game)}"
+    return "{notices.conceded(order)} {notices.cost_of(order, game)} {verdict}"
   }
 
   accusers = minutes.accusations().map(accusation => accusation.member)
   who = if accusers.is_empty() { "Nobody" } else { names_of(accusers) }
   verb = if accusers.size > 1 { "accuse" } else { "accuses" }
   offer = if game.offers().is_empty() { "No concession" } else { "A concession" }
-  "{minutes.winner.title()} passed. {who} {verb} you. {offer} is on offer. {jar_in_words(game)}"
-}
-
-fn jar_in_words(game: Game) -> Text {
-  if game.ending() != Ending.noticed {
-    return "The jar holds {jar.stones_after(game.history).size} of {jar.capacity}."
-  }
-
-  if game.offers().is_empty() { return "The jar is full." }
-  "The jar is full. Only a concession can save the Chair."
+  "{minutes.winner.title()} passed. {who} {verb} you. {offer} is on offer. {verdict}"
 }

@@ -240,15 +240,6 @@ pub spec fn Game.is_offering(self, order: StandingOrder) -> Bool {
     and may_concede(@history[..@history.size - 1], @latest(), order)
 }
 
-// Whether a move would give up a power, or a term that a concession could save.
-pub fn Game.is_sacrifice(self, move: Move) -> Bool {
-  match move {
-    :concede(order) => @offers().has(order)
-    :proceed => not @offers().is_empty() and @ending() is not none
-    :arrange(_) | :repeat | :sound_out(_) => false
-  }
-}
-
 // Whether a standing order binds the current session.
 pub fn Game.is_bound_by(self, order: StandingOrder) -> Bool {
   has_conceded(@history[..@session() - 1], order)

@@ -1,8 +1,10 @@
 // Where an accused Chair can trade a power for the stones that were just dropped.
 import ./concessions { max_concessions, orders_after }
-import ./game { Ending, Game }
+import ./footing { footing_in }
+import ./game { Game }
 import ./jar
 import ./minutes { Minutes }
+import ./notices
 import ./standing_orders { StandingOrder }
 
 // `minutes` are the last in the game's history.
@@ -16,11 +18,11 @@ pub view Offers(game: Game, minutes: Minutes, on.concede: StandingOrder) {
   <section class="panel offers" aria-label="Standing orders" tabindex="-1">
     <p class="terms">
       if minutes.concession is some(order) {
-        <b>"You conceded {order.title}."</b>
-        " From session {game.session() + 1}, {order.cost}."
+        <b>{notices.conceded(order)}</b>
+        " {notices.cost_of(order, game)}"
       } else {
         <b>"Concede a standing order to have those stones withdrawn."</b>
-        if game.ending() == Ending.noticed {
+        if footing_in(game) is :savable {
           " If you don’t, you’ll be removed."
         } else {
           " Or carry on without."

@@ -3,7 +3,7 @@ import icons { Icon }
 import extra/sortable { Sortable }
 import widgets/menus { Menu, MenuItem }
 import ./agenda { Agenda, Change }
-import ./concessions { offers_after }
+import ./footing { footing_after }
 import ./game { Game }
 import ./jar
 import ./labels { Label }
@@ -81,14 +81,17 @@ view Heading(game: Game) {
 
 fn repeat_remark(game: Game) -> Text {
   excuses = repeats.obstacles(game).map(obstacle => Text(excuse_for(obstacle)))
-  if excuses.is_empty() { return "Arranged as last time, with this session’s business." }
+  if excuses.is_empty() {
+    return "Arranged as last time, with this session’s business."
+  }
+
   "Arranged as last time, but {listed(excuses)}."
 }
 
 table excuse_for(obstacle: Obstacle) -> Str {
   :one_question => "One Question at a Time forbids bundles"
-  :final_step => "a final step can’t be bundled"
-  :open_drawer => "The Open Drawer puts what was shelved first"
+  :final_step   => "a final step can’t be bundled"
+  :open_drawer  => "The Open Drawer puts what was shelved first"
 }
 
 view Tools(game: Game, proposal: Proposal) {
@@ -169,7 +172,7 @@ view Drawer(game: Game) {
 }
 
 view Forecast(history: [Minutes], expected: Minutes) {
-  live stones = jar.stones_after(history + [expected]).size
+  live footing = footing_after(history + [expected])
   live accusers = expected.accusations().map(accusation => accusation.member)
 
   <div class="forecast" role="status">
@@ -180,14 +183,14 @@ view Forecast(history: [Minutes], expected: Minutes) {
     } else {
       <p class="alarm">"You’re accused by {names_of(@accusers)}."</p>
     }
-    if @stones < jar.capacity {
-      <small class="outlook">"The jar would hold {@stones} of {jar.capacity}."</small>
-    } else if offers_after(history, expected).is_empty() {
-      <strong class="alarm outlook">"That would fill the jar, and end your term."</strong>
-    } else {
-      <strong class="alarm outlook">
+    match @footing {
+      :safe(stones) => <small class="outlook">
+        "The jar would hold {stones} of {jar.capacity}."
+      </small>
+      :savable => <strong class="alarm outlook">
         "That would fill the jar, but a concession could save you."
       </strong>
+      :lost => <strong class="alarm outlook">"That would fill the jar, and end your term."</strong>
     }
   </div>
 }

@@ -1,5 +1,6 @@
 // What the player is asked before giving something up for good.
 import widgets/dialog
+import ./footing { footing_in }
 import ./game { Game, Move }
 
 // Returns whether the player said yes to a sacrifice in this game.
@@ -23,4 +24,13 @@ pub fn ask_about(game: Game, move: Move) -> Bool {
     decline: "Go back",
     is_destructive: true,
   )
+}
+
+// Whether a move would give up a power, or a term that a concession could save.
+pub fn is_sacrifice(game: Game, move: Move) -> Bool {
+  match move {
+    :concede(order) => game.offers().has(order)
+    :proceed => footing_in(game) is :savable
+    :arrange(_) | :repeat | :sound_out(_) => false
+  }
 }
