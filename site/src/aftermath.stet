@@ -38,25 +38,26 @@ pub view Reactions(minutes: Minutes) {
 }
 
 fn reaction(minutes: Minutes, member: Member) -> Expression {
-  if minutes.accusations().any(accusation => accusation.member == member) { return :angry }
+  if minutes.accusers().has(member) { return :angry }
   if minutes.first_choice(member) == minutes.winner { :pleased } else { :calm }
 }
 
-// `minutes` are the last in the game's history.
-pub view Gazette(game: Game, minutes: Minutes) {
-  live last_vote = minutes.divisions[minutes.divisions.size - 1]
+// The newspaper's report of the latest result.
+pub view Gazette(game: Game) {
+  live minutes = game.latest()
+  live last_vote = @minutes.divisions[@minutes.divisions.size - 1]
   live ayes = @last_vote.tally(@last_vote.winning_side())
-  live accusers = minutes.accusations().map(accusation => accusation.member)
-  live forgivers = jar.forgivers(jar.stones_after(game.history[..game.session() - 1]), minutes)
+  live accusers = @minutes.accusers()
+  live forgivers = jar.forgivers(jar.stones_after(game.history[..game.session() - 1]), @minutes)
   live footing = footing_in(game)
 
   <article class="gazette">
     <p class="masthead">"The Nether Flue Echo"</p>
     <h2>
       <small class="eyebrow">"Carried {@ayes}–{seats - @ayes}: "</small>
-      <Label proposal={minutes.winner}/>
+      <Label proposal={@minutes.winner}/>
     </h2>
-    <p class="standfirst">{minutes.winner.pitch()}</p>
+    <p class="standfirst">{@minutes.winner.pitch()}</p>
     if game.town().seasons.get(game.session() - 1) is some(season) {
       <h3>"And Then: {season.trouble.title}"</h3>
       <p class="report">{news.report(season)}</p>
@@ -75,7 +76,7 @@ pub view Gazette(game: Game, minutes: Minutes) {
         "Into the jar: a black stone {if @accusers.size > 1 { "each " } else { "" }}from {names_of(@accusers)}."
       </p>
     }
-    if minutes.concession is some(order) {
+    if @minutes.concession is some(order) {
       <p class="conceded">
         "The Chair then conceded {order.title}, and {if @accusers.size > 1 { "those stones were" } else { "that stone was" }} withdrawn. From now on, {order.cost}."
       </p>

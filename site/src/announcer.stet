@@ -2,18 +2,18 @@
 import ./floor { is_upset }
 import ./footing { footing_in }
 import ./game { Game }
-import ./minutes { Minutes }
 import ./notices
 import ./prose { names_of }
 import ./voting { Division, Side }
 
 // A screen reader only announces text that comes to an element that was already there, so this is
-// drawn at every stage. `expected` has the clerk's forecasts, if any.
-pub view Announcer(game: Game, minutes: Minutes, expected: [Division]) {
+// drawn at every stage. `divisions` has the session's votes, and `expected` the clerk's forecasts,
+// if any.
+pub view Announcer(game: Game, divisions: [Division], expected: [Division]) {
   live latest = match game.stage {
     :planning => ""
-    :voting(shown) => vote_in_words(minutes.divisions[shown - 1], expected.get(shown - 1))
-    :aftermath | :farewell => result_in_words(game, minutes)
+    :voting(shown) => vote_in_words(divisions[shown - 1], expected.get(shown - 1))
+    :aftermath | :farewell => result_in_words(game)
   }
 
   var said = @latest
@@ -37,14 +37,14 @@ fn vote_in_words(division: Division, guess: read Division?) -> Text {
   "{tallies.join(", ")}. {names_of(division.voters(won))} were in the majority.{upset}"
 }
 
-// `minutes` are the last in the game's history.
-fn result_in_words(game: Game, minutes: Minutes) -> Text {
+fn result_in_words(game: Game) -> Text {
+  minutes = game.latest()
   verdict = notices.verdict(footing_in(game))
   if minutes.concession is some(order) {
     return "{notices.conceded(order)} {notices.cost_of(order, game)} {verdict}"
   }
 
-  accusers = minutes.accusations().map(accusation => accusation.member)
+  accusers = minutes.accusers()
   who = if accusers.is_empty() { "Nobody" } else { names_of(accusers) }
   verb = if accusers.size > 1 { "accuse" } else { "accuses" }
   offer = if game.offers().is_empty() { "No concession" } else { "A concession" }

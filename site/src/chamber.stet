@@ -47,7 +47,7 @@ pub view Chamber(game: Game) {
   }
 
   <main class="chamber">
-    <Announcer game={game} minutes={@outcome} expected={@guesses}/>
+    <Announcer game={game} divisions={@outcome.divisions} expected={@guesses}/>
     <div class="scene">
       <Panorama
         town={@town}
@@ -65,7 +65,7 @@ pub view Chamber(game: Game) {
         :voting(shown) => <Floor division={@outcome.divisions[shown - 1]}/>
         :aftermath | :farewell => {
           <Reactions minutes={@outcome}/>
-          <Offers game={game} minutes={@outcome} on.concede={commit_to(:concede(value))}/>
+          <Offers game={game} on.concede={commit_to(:concede(value))}/>
         }
       }
     </div>
@@ -80,7 +80,7 @@ pub view Chamber(game: Game) {
           expected={@guesses}
           waiting={game.agenda.order[shown + 1..]}
         />
-        :aftermath | :farewell => <Gazette game={game} minutes={@outcome}/>
+        :aftermath | :farewell => <Gazette game={game}/>
       }
       // One button moves every stage along, so it keeps the keyboard's focus.
       <button class="gavel" class.pinned={game.stage is :voting(_)} on.click={commit_to(:proceed)}>

@@ -8,7 +8,7 @@ fn stones_of(game: Game) -> List<Member> { jar.stones_after(game.history) }
 // The latest winner, and who accused the Chair over it.
 fn result_of(game: Game) -> (Text, List<Member>) {
   minutes = game.latest()
-  (minutes.winner.title(), minutes.accusations().map(accusation => accusation.member))
+  (minutes.winner.title(), minutes.accusers())
 }
 
 test "after One Question at a Time, neither the clerk nor the Chair bundles anything" {

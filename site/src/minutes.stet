@@ -139,6 +139,10 @@ pub fn Minutes.accusations(self) -> List<Accusation> {
   accusations
 }
 
+pub fn Minutes.accusers(self) -> List<Member> {
+  @accusations().map(accusation => accusation.member)
+}
+
 fn Minutes.accusation_by(self, member: Member) -> Accusation? {
   claim (result is not none) == @has_wronged(member)
 

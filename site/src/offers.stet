@@ -3,21 +3,20 @@ import ./concessions { max_concessions, orders_after }
 import ./footing { footing_in }
 import ./game { Game }
 import ./jar
-import ./minutes { Minutes }
 import ./notices
 import ./standing_orders { StandingOrder }
 
-// `minutes` are the last in the game's history.
-pub view Offers(game: Game, minutes: Minutes, on.concede: StandingOrder) {
+pub view Offers(game: Game, on.concede: StandingOrder) {
   live offers = game.offers()
+  live conceded = game.latest().concession
   live left = max_concessions - orders_after(game.history).size
 
-  if minutes.concession is none and @offers.is_empty() { return }
+  if @conceded is none and @offers.is_empty() { return }
 
   // This outlasts its buttons, so that the keyboard's focus has somewhere to go.
   <section class="panel offers" aria-label="Standing orders" tabindex="-1">
     <p class="terms">
-      if minutes.concession is some(order) {
+      if @conceded is some(order) {
         <b>{notices.conceded(order)}</b>
         " {notices.cost_of(order, game)}"
       } else {

@@ -173,7 +173,7 @@ view Drawer(game: Game) {
 
 view Forecast(history: [Minutes], expected: Minutes) {
   live footing = footing_after(history + [expected])
-  live accusers = expected.accusations().map(accusation => accusation.member)
+  live accusers = expected.accusers()
 
   <div class="forecast" role="status">
     <h3 class="eyebrow">"The clerk’s best guess"</h3>

@@ -42,7 +42,7 @@ test "the next step stands in for one that passed, and the clerk's new bundle is
   game.play(:repeat)
   expect paper(game) == "Do Nothing, Rock Nets, Soil Beds, Bridge, Infirmary"
   expect pass(edit game, []) == "Infirmary"
-  expect game.history[1].accusations().map(it => it.member) == [Member.agda, :bram, :dov, :esme]
+  expect game.latest().accusers() == [Member.agda, :bram, :dov, :esme]
 }
 
 test "a bundle and its place are repeated, session after session" {
