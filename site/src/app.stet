@@ -2,10 +2,9 @@ import widgets/dialog
 import widgets/tooltips
 import ./concessions { has_conceded }
 import ./farewell { Farewell }
-import ./game { Move }
 import ./office
 import ./chamber { Chamber }
-import ./questions
+import ./questions { Question }
 import ./standing_orders { StandingOrder }
 import ./tap_tips { TapTip, show_tip }
 import ./top_bar { TopBar }
@@ -19,7 +18,7 @@ claim before office.replace_game(shown, next) {
         and next is some(later)
         and has_conceded(later.history, order)
         and not has_conceded(earlier.history, order) {
-      questions.ask_about(earlier, Move.concede(order)) returned true
+      questions.ask_about(earlier, Question.concede(order)) returned true
     }
   }
 }
@@ -30,7 +29,7 @@ claim before office.replace_game(shown, next) {
       and next is some(later)
       and later.stage is :farewell
       and (any order: StandingOrder { earlier.is_offering(order) }) {
-    questions.ask_about(earlier, Move.proceed) returned true
+    questions.ask_about(earlier, Question.face_removal) returned true
   }
 }
 

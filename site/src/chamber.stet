@@ -11,7 +11,7 @@ import ./office
 import ./opinions { as_known }
 import ./order_paper { OrderPaper }
 import ./panorama { Panorama }
-import ./questions { ask_about, is_sacrifice }
+import ./questions { ask_about, question_before }
 
 pub view Chamber(game: Game) {
   live town = game.town()
@@ -36,7 +36,10 @@ pub view Chamber(game: Game) {
 
     if not @is_ready { return }
     shown = copy game
-    if is_sacrifice(shown, move) and not await ask_about(shown, move) { return }
+    if question_before(shown, move) is some(question) and not await ask_about(shown, question) {
+      return
+    }
+
     @is_ready = false
     office.play_in(shown, move)
     if move is not :proceed { return }

@@ -5,20 +5,14 @@ import ./handbook { Handbook }
 import ./minute_book { MinuteBook }
 import ./minutes { sessions }
 import ./office
+import ./questions { ask_about }
 
 type Reading = handbook | minutes
 
 action resign(game: Game) {
   skip if running
 
-  is_sure = await dialog.confirm(
-    "Resign the chair?",
-    detail: "This town and its minutes will be lost.",
-    accept: "Hand in the gavel",
-    decline: "Stay on",
-    is_destructive: true,
-  )
-  if is_sure { office.leave_office(game) }
+  if await ask_about(game, :resign) { office.leave_office(game) }
 }
 
 pub view TopBar(game: Game) {
