@@ -23,14 +23,6 @@ dialog {
   background: var(--panel);
 }
 
-/* The gavel is always in the window's last 5rem or more than 52rem down it. A question stays above
-   both, so that another press in the gavel's place can't answer it. */
-dialog.confirm {
-  --room: min(100dvh - 5rem, 52rem);
-  inset-block: 0 calc(100dvh - var(--room));
-  max-height: var(--room);
-}
-
 dialog :is(td, th) { padding-inline: 0.5rem; background: var(--panel); }
 
 [data-cause="seal"] { --cause: light-dark(#2f528f, #a9c3f5); }

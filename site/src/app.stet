@@ -37,7 +37,7 @@ claim before office.replace_game(shown, next) {
 claim never uses Storage.set except [office.replace_game]
 
 view Page() {
-  <div class="dark" id="top" on.pointerup={show_tip(event)}>
+  <div class="dark" on.pointerup={show_tip(event)}>
     if office.current is some(game) { <TopBar game={game}/> }
     match office.current {
       none => <Welcome/>

@@ -187,13 +187,6 @@ test "the last screen fits a laptop, with the longest speech for each title" {
   expect fits_a_laptop(resume(game, screen: laptops[each(0..2)]), [".legacy button", ".speech"])
 }
 
-test "a double click on an aim doesn't land on the gavel that takes its place" {
-  tab = open_tab("/")
-  tab.click("Move the town")
-  tab.click("Call the vote")
-  expect order_in(tab).size == 5
-}
-
 test "a save whose votes have been doctored is refused" {
   tab = first_session()
   vote_through(tab)

@@ -1,3 +1,4 @@
+/* A question's place, below, rests on the heights and paddings of .chamber, .paper and .gavel. */
 .chamber {
   display: grid;
   grid-template-columns: minmax(0, 1fr) 29rem;
@@ -37,6 +38,16 @@
 
 .gavel:hover { background: #8a3624; }
 .gavel.pinned { position: sticky; bottom: 0.5rem; }
+
+/* A question stays above anywhere that the gavel can be, so another press there can't answer it.
+   The gavel and the two paddings under it take 4.8rem, so it starts within 5rem of the page's end.
+   The page fills the window, up to the top bar's 3.3rem and the chamber's 54rem, so in a taller
+   window the gavel is more than 52rem down. presses.tests measures this. */
+:global(dialog.confirm) {
+  --room: min(100dvh - 5rem, 52rem);
+  inset-block: 0 calc(100dvh - var(--room));
+  max-height: var(--room);
+}
 
 @media (max-width: 980px) {
   .chamber { grid-template-columns: minmax(0, 1fr); gap: 0.6rem; padding-inline: 0.5rem; }

@@ -3,7 +3,7 @@ import icons { Icon }
 import ./aftermath { Gazette, Reactions }
 import ./announcer { Announcer }
 import ./bench { Bench }
-import ./floor { Floor, Proceedings }
+import ./floor { Floor, Proceedings, scroll_to_tally }
 import ./game { Game, Move, forecast }
 import ./gauges { Briefing, Gauges }
 import ./offers { Offers }
@@ -11,7 +11,8 @@ import ./office
 import ./opinions { as_known }
 import ./order_paper { OrderPaper }
 import ./panorama { Panorama }
-import ./questions { ask_about, question_before }
+import ./presses
+import ./top_bar { scroll_to_top_bar }
 
 pub view Chamber(game: Game) {
   live town = game.town()
@@ -20,33 +21,15 @@ pub view Chamber(game: Game) {
   live outcome = game.history.get(game.session() - 1) else game.outcome()
   live has_forecast = not game.is_bound_by(:neutral_clerk)
   live guesses = if @has_forecast { @expected.divisions } else { [] }
-  var is_ready = false
 
-  // The pause keeps the second half of a double click from calling a vote, skipping one, conceding
-  // an order or moving on from that.
-  task pause {
-    run while not @is_ready
-
-    await sleep(400ms)
-    @is_ready = true
-  }
+  // The gavel may have come up where an aim was just clicked.
+  task settle { presses.pause() }
 
   action commit_to(move: Move) {
     skip if running
 
-    if not @is_ready { return }
-    shown = copy game
-    if question_before(shown, move) is some(question) and not await ask_about(shown, question) {
-      return
-    }
-
-    @is_ready = false
-    office.play_in(shown, move)
-    if move is not :proceed { return }
-    Window.scroll_to("top")
-
-    // In a short window, a vote's tally is out of sight from there.
-    if office.current?.stage is some(:voting(_)) { Window.scroll_into_view("tally") }
+    was_meant = await presses.play_if_meant(copy game, move)
+    if was_meant and move is :proceed { scroll_to_new_stage() }
   }
 
   <main class="chamber">
@@ -91,6 +74,12 @@ pub view Chamber(game: Game) {
       </button>
     </section>
   </main>
+}
+
+// Each stage begins at the top of the page, but in a short window a vote's tally is below that.
+fn scroll_to_new_stage() {
+  scroll_to_top_bar()
+  if office.current?.stage is some(:voting(_)) { scroll_to_tally() }
 }
 
 fn next_step(game: Game) -> Text {

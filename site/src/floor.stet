@@ -6,6 +6,9 @@ import ./portrait { Portrait }
 import ./prose { names_of }
 import ./voting { Division, Side }
 
+// It scrolls no further than it has to, and floor.css leaves room for the gavel.
+pub fn scroll_to_tally() { Window.scroll_into_view("tally") }
+
 pub view Floor(division: Division) {
   <div class="floor" aria-hidden="true">
     for member in Member.all {

@@ -30,14 +30,6 @@ test "each tally is the nine votes, cast from the true rankings and not the cler
   expect works_in(tab) == [:survey]
 }
 
-test "a double click takes one vote, and a reload goes on from the same one" {
-  tab = first_session()
-  tab.double_click("Call the vote")
-  expect tab.count(css(".proceedings li")) == 1
-  tab.reload()
-  expect tab.count(css(".proceedings li")) == 1 and tab.count(css(".order")) == 0
-}
-
 test "the two sides stand apart, in their seating order" {
   votes = List.filled_by(9, seat => if seat % 3 == 0 { Side.challenger } else { Side.holder })
   division = Division { holder: :nothing, challenger: :single(:nets), votes }

@@ -4,6 +4,7 @@ import ./footing { footing_in }
 import ./game { Game }
 import ./jar
 import ./notices
+import ./presses { is_first_click }
 import ./standing_orders { StandingOrder }
 
 pub view Offers(game: Game, on.concede: StandingOrder) {
@@ -31,12 +32,11 @@ pub view Offers(game: Game, on.concede: StandingOrder) {
     </p>
     <div class="choices">
       for order in @offers {
-        // The second half of a double click was aimed at whatever was here before.
         <button
           class="plain offer"
           aria-label="Concede {order.title}"
           aria-describedby="cost-{order.name} jar-{order.name}"
-          on.click={if event.click_count < 2 { on.concede(order) }}
+          on.click={if is_first_click(event) { on.concede(order) }}
         >
           <strong>{order.title}</strong>
           " "

@@ -1,7 +1,7 @@
-import test_tabs { BoundingBox, css, wait }
+import test_tabs { css }
 import ./chairs { untouched }
 import ./visits {
-  first_session, give_up, jar_gauge_in, jar_tip_in, offers_in, phone, proceed, resume, vote_through,
+  first_session, give_up, jar_gauge_in, jar_tip_in, offers_in, proceed, resume, vote_through,
   works_in,
 }
 
@@ -71,37 +71,6 @@ test "an order can be conceded by keyboard, and the gavel is then one Tab away" 
   expect tab.is_focused(css(".offers"))
   tab.press("tab")
   expect tab.is_focused("Open session 2")
-}
-
-test "an order can be conceded on a phone, but not by a tap that was meant for the gavel" {
-  tab = resume(untouched(1, :voting(4)), screen: phone(360, 740))
-  tab.tap("Declare the result")
-  tab.tap("Concede The Open Drawer")
-  expect offers_in(tab).size == 4 and not tab.overflows_horizontally(css("html"))
-  expect tab.count(css("dialog")) == 0
-  for label in ["Concede A Neutral Clerk", "Concede it"] {
-    wait(500ms)
-    tab.tap(label)
-  }
-
-  tab.tap("Open session 2")
-  expect tab.has_text(css(".terms"), "You conceded A Neutral Clerk.")
-}
-
-test "a double click on the gavel never concedes, though an offer comes under the pointer" {
-  tab = resume(untouched(1, :voting(4)), screen: phone(360, 740))
-  gavel = tab.bounding_box(css(".gavel"))
-  gap = each(50ms, 300ms)
-  tab.point_at(css(".gavel"), 100.0, gavel.height / 2.0)
-  for _ in 0..2 {
-    tab.pointer_down()
-    tab.pointer_up()
-    wait(gap)
-  }
-
-  pointer = BoundingBox { ..gavel, y: gavel.y + gavel.height / 2.0, height: 1.0 }
-  expect tab.bounding_boxes(css(".offer")).any(offer => offer.overlaps(pointer))
-  expect offers_in(tab).size == 4 and tab.count(css("dialog")) == 0
 }
 
 test "a lone accuser's stone is reported, and withdrawn, in the singular" {

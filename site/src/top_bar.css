@@ -4,7 +4,7 @@
   gap: 0 1rem;
   align-items: center;
   max-width: 1500px;
-  min-height: 3.3rem;
+  min-height: 3.3rem;  /* The chamber's height and a question's place rest on this (chamber.css). */
   margin: 0 auto;
   padding: 0.4rem 1.1rem;
 }

@@ -15,10 +15,12 @@ action resign(game: Game) {
   if await ask_about(game, :resign) { office.leave_office(game) }
 }
 
+pub fn scroll_to_top_bar() { Window.scroll_to("top") }
+
 pub view TopBar(game: Game) {
   var reading: Reading? = none
 
-  <header class="top-bar">
+  <header class="top-bar" id="top">
     <h1>"The Chair Has No Vote"</h1>
     <p class="eyebrow session">"Session {game.session()} of {sessions}"</p>
     <div class="books">
