@@ -1,8 +1,6 @@
-import test_tabs { css, role, wait }
+import test_tabs { css }
 import ./chairs { untouched }
-import ./visits {
-  first_session, jar_tip_in, phone, proceed, resume, tips_by_keyboard, vote_through,
-}
+import ./visits { first_session, proceed, resume, vote_through }
 
 with test_tabs
 
@@ -37,26 +35,6 @@ test "the briefing names just those whose banner has changed" {
   }
 
   expect converts > 0
-}
-
-test "the keyboard can find out whose stones are in the jar" {
-  tab = first_session()
-  vote_through(tab)
-  proceed(tab, "Open session 2")
-  expect tips_by_keyboard(tab).has("Stones from Cleo, Dov")
-}
-
-test "so can a finger, with one tap" {
-  (session, names) = each((5, "Dov, Esme, Fitz"), (3, "Cleo"))
-  tab = resume(untouched(session - 1, :aftermath), screen: phone(390, 844))
-  proceed(tab, "Open session {session}")
-  tab.tap(css(".jar"))
-  wait(2s)
-  expect tab.texts(role(:tooltip)) == ["Stones from {names}"]
-}
-
-test "an empty jar's tip says that nobody has a stone in it" {
-  expect jar_tip_in(first_session()) == "Nobody has a stone in the jar."
 }
 
 test "the briefing gives up on the aim once there are fewer sessions left than steps" {

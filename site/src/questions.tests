@@ -1,7 +1,9 @@
 import test_tabs { css, open_tab, wait }
 import ./chairs { untouched }
 import ./standing_orders { StandingOrder }
-import ./visits { give_up, jar_gauge_in, offers_in, phone, proceed, resume, save_in, vote_through }
+import ./visits {
+  first_session, give_up, jar_gauge_in, offers_in, phone, proceed, resume, save_in, vote_through,
+}
 
 with test_tabs
 
@@ -81,4 +83,14 @@ test "declining gives the focus back, and the next question starts at “Go back
     for key in ["tab", "escape"] { tab.press(key) }
     expect tab.is_focused(label)
   }
+}
+
+test "resigning asks first" {
+  tab = first_session()
+  tab.click("Resign")
+  tab.click("Stay on")
+  expect tab.is_visible("Session 1 of 6")
+  tab.click("Resign")
+  tab.click("Hand in the gavel")
+  expect tab.is_visible("Seal the roof")
 }

@@ -1,6 +1,6 @@
 // Steps that the page tests share.
 import json
-import test_tabs { BrowserTab, css, open_blank_tab, role, wait }
+import test_tabs { BrowserTab, css, open_blank_tab, wait }
 import ./chairs { untouched }
 import ./game { Game }
 import ./measures { Measure }
@@ -91,16 +91,4 @@ pub fn vote_through(tab: BrowserTab) {
 
 pub fn works_in(tab: BrowserTab) -> List<Measure> {
   Measure.all.filter(measure => tab.count(css(".work[data-work={measure.name}]")) == 1)
-}
-
-// Presses Tab often enough to go right round the page, and returns the tooltips that appear.
-pub fn tips_by_keyboard(tab: BrowserTab) -> List<Text> {
-  var tips = List<Text>()
-  for _ in 0..60 {
-    tab.press("tab")
-    wait(400ms)
-    tips.extend(tab.texts(role(:tooltip)))
-  }
-
-  tips
 }

@@ -18,3 +18,9 @@ test "pointing at an aim, or moving the focus to it, chalks its four steps and b
   expect tab.count(css("[data-planned=exodus] .house")) == 9
   expect tab.count(css(".aim")) == 3 and save_in(tab) is none
 }
+
+test "the town begins with nine lit houses, a hole in its roof and nothing built" {
+  tab = open_tab("/")
+  expect tab.count(css(".house.lit")) == 9
+  expect tab.count(css(".daylight")) == 1 and tab.count(css(".work")) == 0
+}
