@@ -19,7 +19,7 @@ test "a session's first vote is announced, and the focus stays on the gavel" {
   expect tab.is_focused("Next vote")
 }
 
-test "so is a result that fills the jar, with its accusers and its way out" {
+test "a result that fills the jar is announced, with its accusers and its way out" {
   tab = resume(untouched(4, :aftermath))
   proceed(tab, "Open session 5")
   tab.focus("Call the vote")

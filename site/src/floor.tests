@@ -73,7 +73,7 @@ test "each vote is in view on a phone that's held sideways, or a laptop that's z
 }
 
 // Two bundles make the tallest tallies. The widths are on both sides of each change of layout.
-test "so it is in a window of any shape, wherever the page had been scrolled to" {
+test "each vote is in view in a window of any shape, wherever the page had been scrolled to" {
   set_time_limit(3m)
   var game = Game(1, :seal)
   for change in [Change.bundle(:nets, :cistern), :bundle(:beds, :survey)] {

@@ -1,8 +1,7 @@
 import codec
 import sha256
 import ./chairs { bully, idle, meddle, played, scheme, split_all, turns }
-import ./measures { Measure, Proposal }
-import ./opinions { Mind }
+import ./measures { Proposal }
 import ./speech
 
 // How many of 30 games ended with the Chair thanked and their aim achieved, and how many noticed.
@@ -44,34 +43,6 @@ test "nothing can be rearranged once the gavel has fallen" (change: Change, memb
   }
 
   expect game == before
-}
-
-// This goes from what things are worth to each member, and uses none of the voting code.
-fn wants(mind: Mind, a: Proposal, b: Proposal) -> Bool {
-  mind.worth(a) > mind.worth(b) or (mind.worth(a) == mind.worth(b) and a.number() < b.number())
-}
-
-test "a whole game agrees with a plain model of the council" (seed: u32, aim: Cause) {
-  game = played(seed, aim, meddle)
-  var built = List<Measure>()
-  for index, minutes in game.history {
-    council = game.council_in(index + 1)
-    var holder = minutes.agenda.order[0]
-    for round, challenger in minutes.agenda.order[1..] {
-      backers = council.filter(mind => wants(mind, challenger, holder)).map(mind => mind.member)
-      expect minutes.divisions[round].voters(:challenger) == backers
-      if backers.size > 4 { holder = challenger }
-    }
-
-    expect minutes.winner == holder
-    for accusation in minutes.accusations() {
-      expect council.count(mind => wants(mind, accusation.preferred, holder)) > 4
-    }
-
-    built.extend(holder.measures())
-  }
-
-  expect game.town().works == built and Set.of(built).size == built.size
 }
 
 // Each session of a meddler's game as it was opened, but with the clerk's bundle split.
@@ -139,7 +110,7 @@ test "a Chair who never concedes gets the same saves, votes, stones and ending a
 }
 
 // These were taken from the last release that asked nothing before a concession.
-test "so does one who concedes" {
+test "a Chair who concedes gets the same saves, votes, stones and ending as ever" {
   set_time_limit(2m)
   expect fingerprint(idle, concedes: true) == "be528bafc301bf07"
   expect fingerprint(meddle, concedes: true) == "e0f5117d6606de5d"

@@ -1,3 +1,5 @@
+// The offers on the page, and what it says of a concession. The rules are in
+// concession_rules.tests.
 import test_tabs { css }
 import ./chairs { untouched }
 import ./visits {

@@ -1,5 +1,7 @@
+// The page in a session that an order binds. The rules are in concession_rules.tests.
 import test_tabs { BrowserTab, css }
 import ./game { Game }
+import ./standing_orders { StandingOrder }
 import ./visits { bound_by, order_in, proceed, resume, vote_through }
 
 with test_tabs

@@ -1,8 +1,10 @@
-// Whole terms are played on the page, and compared with a plain model. That starts from what things
-// are worth to the members, and has its own code for the votes, the jar, the offers and the town.
+// Whole terms are compared with a plain model, in the rules and on the page. It starts from what
+// things are worth to the members, and has its own code for the votes, the jar, the offers and the
+// town.
 import test_tabs { BrowserTab, css }
 import ./agenda { Agenda }
-import ./chairs { declare, meddle, scheme }
+import ./chairs { declare, meddle, played, scheme }
+import ./game { Game }
 import ./measures { Cause, Measure, Proposal }
 import ./members { Member }
 import ./news
@@ -16,8 +18,6 @@ import ./visits {
 }
 import ./voices
 
-with test_tabs
-
 data Model {
   built: List<Measure> = [],
   seasons: List<Season> = [],
@@ -28,6 +28,7 @@ data Model {
 fn Model.is_settled(self) -> Bool { @built.any(work => work is :dome | :gardens | :exodus) }
 fn Model.losses(self) -> Int { @seasons.count(season => season.saved_by is none) }
 
+// This uses none of the voting code.
 fn wants(mind: Mind, a: Proposal, b: Proposal) -> Bool {
   mind.worth(a) > mind.worth(b) or (mind.worth(a) == mind.worth(b) and a.number() < b.number())
 }
@@ -40,7 +41,30 @@ fn backers(council: Council, a: Proposal, b: Proposal) -> List<Member> {
   council.filter(mind => wants(mind, a, b)).map(mind => mind.member)
 }
 
-test "every screen of a term agrees with a plain model" {
+test "a whole game agrees with a plain model of the council" (seed: u32, aim: Cause) {
+  game = played(seed, aim, meddle)
+  var built = List<Measure>()
+  for index, minutes in game.history {
+    council = game.council_in(index + 1)
+    var holder = minutes.agenda.order[0]
+    for round, challenger in minutes.agenda.order[1..] {
+      backers = council.filter(mind => wants(mind, challenger, holder)).map(mind => mind.member)
+      expect minutes.divisions[round].voters(:challenger) == backers
+      if backers.size > 4 { holder = challenger }
+    }
+
+    expect minutes.winner == holder
+    for accusation in minutes.accusations() {
+      expect council.count(mind => wants(mind, accusation.preferred, holder)) > 4
+    }
+
+    built.extend(holder.measures())
+  }
+
+  expect game.town().works == built and Set.of(built).size == built.size
+}
+
+test "every screen of a term agrees with a plain model" with test_tabs {
   set_time_limit(6m)
   seed = each(0..20)  // From 12 on, the Chair concedes.
   var game = Game(seed, Cause.all[seed % 3]), model = Model {}

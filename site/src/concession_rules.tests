@@ -1,7 +1,11 @@
+// The rules of conceding a standing order. What the page shows of them is tested in
+// offers_page.tests and standing_orders_page.tests.
 import ./chairs { bully, declare, meddle, turns, untouched }
 import ./game { Game, Move }
 import ./jar
+import ./members { Member }
 import ./speech
+import ./standing_orders { StandingOrder }
 
 fn stones_of(game: Game) -> List<Member> { jar.stones_after(game.history) }
 
