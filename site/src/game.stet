@@ -201,13 +201,6 @@ pub spec fn is_over(history: [Minutes]) -> Bool {
 
 // How the term ends if the Chair moves on now. Until then, a concession may still save it.
 pub fn Game.ending(self) -> Ending? {
-  // Nobody is thrown out who was never accused.
-  claim if result == Ending.noticed {
-    any minutes in @history { not minutes.accusations().is_empty() }
-  }
-
-  claim if result is none { @history.size < sessions }
-
   // It takes seven stones to remove the Chair, and seven always do.
   claim (result == Ending.noticed) == (jar.all_grudges(@history) >= 7)
   claim (result is not none) == is_over(@history)

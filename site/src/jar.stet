@@ -8,6 +8,7 @@ pub const capacity = 7
 // How many times a member has been wronged since their first choice last passed, leaving out the
 // sessions that ended in a concession.
 pub spec fn grudges(history: [Minutes], member: Member) -> Int {
+  // So a Chair who was never accused has an empty jar, and can't be removed.
   claim 0 <= result <= history.count(minutes => minutes.has_wronged(member))
 
   latest = history.last() else return 0
@@ -27,9 +28,6 @@ pub fn stones_after(history: [Minutes]) -> List<Member> {
   }
 
   claim result.size == all_grudges(history)
-
-  // A Chair who has never been accused is under no suspicion.
-  claim if every minutes in history { minutes.accusations().is_empty() } { result.is_empty() }
 
   var stones = List<Member>()
   for session, minutes in history {

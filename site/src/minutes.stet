@@ -30,14 +30,12 @@ pub type Minutes {
   claim @divisions[0].holder == @agenda.order[0]
   claim every i in 1..@divisions.size { @divisions[i].holder == @divisions[i - 1].winner() }
   claim @winner == @divisions[@divisions.size - 1].winner()
+  // Nothing passes that wasn't put to the council.
   claim @agenda.order.has(@winner)
 
 pub fn hold_session(agenda: Agenda, rankings: Rankings) -> Minutes {
   proved require every ranking in rankings { agenda.is_ranked_by(ranking) }
   claim result.agenda == agenda and result.rankings == rankings and result.concession is none
-
-  // Nothing passes that wasn't put to the council.
-  claim agenda.order.has(result.winner)
 
   divisions = vote_in_order(rankings, agenda.order)
   Minutes { agenda, rankings, winner: divisions[divisions.size - 1].winner(), divisions }

@@ -101,10 +101,7 @@ pub spec fn Town.is_ready_for(self, measure: Measure) -> Bool {
 
 // A session's business is each cause's next step, and the comfort that suits the coming trouble.
 pub fn Town.docket(self, coming: Trouble) -> List<Measure> {
-  // The council is never asked again for something that it has built.
-  claim every measure in result { not @has(measure) }
-
-  // It's asked for all that's due, once each, and for nothing else.
+  // The council is asked for all that's due, once each, and for nothing else.
   claim every measure: Measure {
     result.count(it => it == measure) == Int(@is_due(measure, coming))
   }
