@@ -26,6 +26,14 @@ test "a Chair who leaves the paper alone seldom gets their way" {
   expect triumphs <= 6
 }
 
+test "README.md's example gives the answers that it shows" {
+  var game = Game(1, :seal)
+  expect game.outcome().winner.title() == "Survey"
+  game.play(:arrange(:reorder(:single(:nets), 4)))
+  expect game.outcome().winner.title() == "Cistern"
+  expect game.outcome().accusers() == [:fitz, :gwen, :hob]
+}
+
 test "three members can be sounded out each session, once each" {
   var game = Game(1, :seal)
   for member in [Member.hob, :hob, :agda, :dov, :ines] { game.play(:sound_out(member)) }
