@@ -2,9 +2,9 @@
 import json
 import ./agenda { Agenda, Change }
 import ./chairs { declare, idle, meddle, split_all, turns, untouched }
-import ./game { Game, Move, Stage }
+import ./game { Game, Move }
 import ./jar
-import ./measures { Cause, Measure, Proposal }
+import ./measures { Measure, Proposal }
 import ./members { Member }
 
 fn titles(proposals: [Proposal]) -> Text { proposals.map(it => it.title()).join(", ") }
